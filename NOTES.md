@@ -1,0 +1,23 @@
+# Notes
+
+## Open questions about the spec
+- **Is a block that's wider than it is long a board?** The spec matches the cross section in the long
+  direction, which would leave a 6" block of 2x10 unrecognized. Decks have many of those, so when the
+  long direction matches no lumber, the other directions are tried. A slice that's shorter than its
+  lumber is thick, such as a post's base plate, is never a board.
+- **How alike are "identical" pieces?** Here they have the same lumber, the same length to 1/16" and
+  the same angles to 0.1°. Rotating a board rounds its coordinates, so a measurement that sits exactly
+  where the rounding changes could go either way. No rule avoids that altogether. This one puts the
+  change just under halfway between two marks, where no round dimension falls.
+- **Should notched boards be recognized?** The spec speaks only of lengths and end cuts. A board with a
+  notch, a hole, a rip or two cuts on one end is unrecognized, so that no cut goes unmentioned.
+
+## Rules that must always hold
+1. Every solid appears exactly once, in the cut list or among the unrecognized shapes.
+2. Moving or rotating a board never changes its group.
+3. Boards share a group exactly when one can be turned to match the other. So mirror images share one
+   only if turning one over makes them the same.
+4. If I saw what a line says, I get the board in the design. A shape that takes more than that, or
+   whose links are broken, is never passed off as a board.
+5. The label on a solid is the one on its line of the cut list, and no two lines have the same label.
+6. Writing labels changes nothing else in my model, and never leaves it half written.
