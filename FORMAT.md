@@ -13,3 +13,7 @@ and a link is the number of a record in the table before.
 | faces | A `u32` count, and that many `u32` links to loops: the outline, and then any holes. |
 | solids | A `u32` count, and that many `u32` links to faces. |
 | labels | No count, but eight bytes for each solid: ASCII from `!` to `~`, padded with zero bytes. |
+
+## Links
+The whole file is refused unless every link leads to a record, every loop is in exactly one face, and
+every face is in exactly one solid. Points and edges may be shared or unused.
