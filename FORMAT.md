@@ -17,3 +17,10 @@ and a link is the number of a record in the table before.
 ## Links
 The whole file is refused unless every link leads to a record, every loop is in exactly one face, and
 every face is in exactly one solid. Points and edges may be shared or unused.
+
+A solid is *damaged* unless all of these hold, but the rest of the model is still read:
+- It has a face, and each face has a loop.
+- Each loop has three or more edges, and each of them ends at the point where the next one starts.
+- Its loops walk each of their edges exactly once in each direction. So the outlines all run the same
+  way around, seen from outside, and holes run the other way. Either way will do.
+- Each face is flat, to 1/300".

@@ -1,0 +1,73 @@
+// Draws solids from their corners, and links them into a model's tables.
+import vectors { vec3 }
+import ./model { Edge, Geometry, Link, Point, Step }
+
+// A solid, as the corners of each face in order.
+pub data Shape { faces: List<List<Point>> }
+
+// Joins two outlines corner to corner. Where they share a corner, the solid comes to a point.
+pub fn prism(near: [Point], far: [Point]) -> Shape {
+  require near.size == far.size
+
+  var faces: List<List<Point>> = [near.reversed(), copy far]
+  for i in 0..near.size {
+    next = (i + 1) % near.size
+    var side = List<Point>()
+    for corner in [near[i], near[next], far[next], far[i]] { side.push_unique(corner) }
+    if side.size >= 3 { faces.push(side) }
+  }
+
+  Shape { faces }
+}
+
+// A rectangle's corners, as (y, z) from its middle.
+pub fn section(thickness: F64, width: F64) -> List<(F64, F64)> {
+  (y, z) = (width / 2.0, thickness / 2.0)
+  [(-y, -z), (y, -z), (y, z), (-y, z)]
+}
+
+// A board with square ends, which lies flat along the x axis from the origin.
+pub fn block(thickness: F64, width: F64, length: F64) -> Shape {
+  corners = section(thickness, width)
+  prism(corners.map(((y, z)) => vec3(0.0, y, z)), corners.map(((y, z)) => vec3(length, y, z)))
+}
+
+pub fn Shape.map_corners(self, f: fn(Point) -> Point) -> Shape {
+  Shape { faces: @faces.map(corners => corners.map(f)) }
+}
+
+pub fn geometry_of(shapes: [Shape]) -> Geometry {
+  var geometry = Geometry {}
+  for shape in shapes { add_solid(edit geometry, shape) }
+  geometry
+}
+
+fn add_solid(edit geometry: Geometry, shape: Shape) {
+  (first_point, first_edge) = (geometry.points.size, geometry.edges.size)
+  var faces = List<Link>()
+  for corners in shape.faces {
+    points = corners.map(corner => find_or_add(edit geometry.points, first_point, corner))
+    var steps = List<Step>()
+    for i, from in points {
+      to = points[(i + 1) % points.size]
+      edge = Edge { start: min(from, to), end: max(from, to) }
+      steps.push(Step {
+        edge: find_or_add(edit geometry.edges, first_edge, edge),
+        is_backward: from > to,
+      })
+    }
+
+    faces.push(geometry.faces.size)
+    geometry.faces.push([geometry.loops.size])
+    geometry.loops.push(steps)
+  }
+
+  geometry.solids.push(faces)
+}
+
+// Looks only at the records from `first` on, which are those of the solid that's being added.
+fn find_or_add<T: Equal + Copy>(edit records: List<T>, first: Size, take record: T) -> Link {
+  if records[first..].find(record) is some(at) { return first + at }
+  records.push(record)
+  records.size - 1
+}

@@ -1,0 +1,60 @@
+import vectors { vec3 }
+import ./drafting { Shape, block, geometry_of }
+import ./links
+
+fn stud() -> Shape { block(1.5, 3.5, 96.0) }
+
+fn verdict(geometry: Geometry) -> Text {
+  linked = links.check(geometry)
+  _ = faces_of(linked, 0) catch e { return "{e}" }
+  "ok"
+}
+
+test "a board has six faces, whose areas point outward" {
+  faces = faces_of(links.check(geometry_of([stud()])), 0)
+  expect faces.map(face => face.area) == [
+    vec3(-5.25, 0.0, 0.0),
+    vec3(5.25, 0.0, 0.0),
+    vec3(0.0, 0.0, -336.0),
+    vec3(0.0, 144.0, 0.0),
+    vec3(0.0, 0.0, 336.0),
+    vec3(0.0, -144.0, 0.0),
+  ]
+}
+
+test "a solid needs faces, and a face needs a loop" {
+  expect verdict(Geometry { solids: [[]] }) == "it has no faces"
+  expect verdict(Geometry { faces: [[]], solids: [[0]] }) == "face 1 has no loops"
+}
+
+test "a loop that doesn't join up is damage" {
+  var geometry = geometry_of([stud()])
+  edit steps = geometry.loops[2]
+  match each(0..4) {
+    0 => steps.swap(0, 1)
+    1 => steps[3].is_backward = not steps[3].is_backward
+    2 => steps.truncate(3)
+    else => steps.clear()
+  }
+
+  expect verdict(geometry) == "loop 3 isn't a closed ring of three or more edges"
+}
+
+test "a face that's missing, doubled or turned around is damage" {
+  var shape = stud()
+  match each(0..3) {
+    0 => _ = shape.faces.remove(0)
+    1 => shape.faces.push(shape.faces[0])
+    else => shape.faces[0].reverse()
+  }
+
+  expect verdict(geometry_of([shape])).ends_with("isn't walked exactly once in each direction")
+}
+
+test "a face may be bent by a hair, and no more" {
+  var geometry = geometry_of([stud()])
+  geometry.points[0].x += 0.001
+  expect verdict(geometry) == "ok"
+  geometry.points[0].x += 0.02
+  expect verdict(geometry) == "face 1 isn't flat"
+}
