@@ -20,16 +20,34 @@ pub fn prism(near: [Point], far: [Point]) -> Shape {
   Shape { faces }
 }
 
-// A rectangle's corners, as (y, z) from its middle.
-pub fn section(thickness: F64, width: F64) -> List<(F64, F64)> {
-  (y, z) = (width / 2.0, thickness / 2.0)
-  [(-y, -z), (y, -z), (y, z), (-y, z)]
+// How an end leans: how much longer the board gets for each inch toward the back, and toward the
+// top.
+pub data Slope { back: F64 = 0.0, top: F64 = 0.0 }
+
+// The end that a saw makes, given its settings in degrees.
+pub fn sawn(miter: F64, bevel: F64) -> Slope {
+  Slope { back: miter.to_radians().tan(), top: bevel.to_radians().tan() / miter.to_radians().cos() }
 }
 
-// A board with square ends, which lies flat along the x axis from the origin.
-pub fn block(thickness: F64, width: F64, length: F64) -> Shape {
-  corners = section(thickness, width)
-  prism(corners.map(((y, z)) => vec3(0.0, y, z)), corners.map(((y, z)) => vec3(length, y, z)))
+// A board that lies flat. Its center line runs along the x axis from 0 to `length`.
+pub fn board(
+  thickness: F64,
+  width: F64,
+  length: F64,
+  left: Slope = Slope {},
+  right: Slope = Slope {},
+) -> Shape {
+  (back, top) = (width / 2.0, thickness / 2.0)
+  section = [(-back, -top), (back, -top), (back, top), (-back, top)]
+  prism(
+    section.map(((y, z)) => vec3(-(y * left.back + z * left.top), y, z)),
+    section.map(((y, z)) => vec3(length + y * right.back + z * right.top, y, z)),
+  )
+}
+
+// A flat outline of (x, y) corners, raised from z = 0.
+pub fn slab(outline: [(F64, F64)], height: F64) -> Shape {
+  prism(outline.map(((x, y)) => vec3(x, y, 0.0)), outline.map(((x, y)) => vec3(x, y, height)))
 }
 
 pub fn Shape.map_corners(self, f: fn(Point) -> Point) -> Shape {

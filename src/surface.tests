@@ -1,8 +1,8 @@
 import vectors { vec3 }
-import ./drafting { Shape, block, geometry_of }
+import ./drafting { Shape, board, geometry_of }
 import ./links
 
-fn stud() -> Shape { block(1.5, 3.5, 96.0) }
+fn stud() -> Shape { board(1.5, 3.5, 96.0) }
 
 fn verdict(geometry: Geometry) -> Text {
   linked = links.check(geometry)
