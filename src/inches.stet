@@ -1,0 +1,46 @@
+// Sizes as a carpenter writes them. Each is held as a whole number of 64ths of an inch.
+import ./precision { nearest }
+
+// Reads a size such as 1.5, 3/4 or 1 1/2. Returns none if it's over a billion inches, as no model
+// could hold it, or if it rounds to nothing.
+pub fn parse(text: Str) -> Size? {
+  inches = match text.words().list() {
+    [word] => try if word.has('/') { parse_fraction(word) } else { word.to_float() }
+    [whole, fraction] => F64(try whole.parse_digits(10)) + try parse_fraction(fraction)
+    else => return none
+  }
+
+  if not (0.0 < inches <= 1e9) { return none }
+  size = nearest(inches * 64.0)
+  if size == 0 { none } else { size }
+}
+
+fn parse_fraction(text: Str) -> F64? {
+  (above, below) = text.cut('/')
+  (numerator, denominator) = (try above.parse_digits(10), try (try below).parse_digits(10))
+
+  // 11/2 is most likely 1 1/2 without its space, and 5/4 is a board's name and not its size.
+  if numerator >= denominator { return none }
+  F64(numerator) / F64(denominator)
+}
+
+// Writes a size such as 96 1/2".
+pub fn format(size: Size) -> Text {
+  (whole, rest) = (size / 64, size % 64)
+  if rest == 0 { return "{whole}\"" }
+  common = rest.gcd(64)
+  fraction = "{rest / common}/{64 / common}\""
+  if whole == 0 { fraction } else { "{whole} {fraction}" }
+}
+
+expect parse(each("1.5", "1 1/2", " 1  2/4 ")) == 96
+expect parse("23/32") == 46
+
+expect parse(each("", "0", "0.001", "-1", "nan", "inf", "2e9", "1/0", "11/2", "1 2", "1-1/2"))
+  is none
+
+expect [0, 4, 64, 6176].map(size => format(size)) == ["0\"", "1/16\"", "1\"", "96 1/2\""]
+
+test "a size reads back" (size: u32) {
+  if size > 0 { expect parse(format(size).trim_suffix("\"")) == Size(size) }
+}

@@ -1,0 +1,87 @@
+// The lumber list, and which of its sizes a cross section is.
+import csv
+import ./inches
+
+// How far a drawing may be from the list in each direction: 1/32".
+pub const slack = 2
+
+// Sizes are in 64ths of an inch, and the thickness is the smaller one.
+pub data Stock { name: Text, thickness: Size, width: Size }
+
+pub type ListError = no_lumber | missing_column(Text) | bad_line(Int, Problem)
+
+pub table Problem | message: Str {
+  no_name         | "the name is blank"
+  bad_size        | "a size has to be in inches, such as 1.5 or 1 1/2"
+  same_name       | "an earlier line has the same name"
+  same_size       | "an earlier line has the same size, so a shape can't tell them apart"
+}
+
+pub ListError is Shown {
+  fn text(self) -> Text {
+    match self {
+      :no_lumber => "the list has no lumber in it"
+      :missing_column(name) => "the first line has no column called {name}"
+      :bad_line(line, problem) => "line {line}: {problem.message}"
+    }
+  }
+}
+
+// Reads CSV with the columns name, thickness and width. Any others are ignored.
+pub fn parse(text: Str) -> List<Stock> {
+  var reader = csv.named_reader(text, ',')
+  reader.rename_columns(name => name.trim().lower_ascii())
+  var list = List<Stock>(), names = Set<Text>(), sizes = Set<(Size, Size)>()
+  while reader.next() {
+    stock = read_stock(reader)
+    if not names.add(stock.name) { fail ListError.bad_line(reader.line, :same_name) }
+    if not sizes.add((stock.thickness, stock.width)) {
+      fail ListError.bad_line(reader.line, :same_size)
+    }
+
+    list.push(stock)
+  }
+
+  if list.is_empty() { fail ListError.no_lumber }
+  list
+}
+
+fn read_stock(reader: csv.Reader) -> Stock {
+  name = read_cell(reader, "name")
+  if name.is_empty() { fail ListError.bad_line(reader.line, :no_name) }
+  (a, b) = (read_size(reader, "thickness"), read_size(reader, "width"))
+  Stock { name, thickness: min(a, b), width: max(a, b) }
+}
+
+fn read_cell(reader: csv.Reader, column: Str) -> Text {
+  (reader.get(column) else fail ListError.missing_column(column)).trim()
+}
+
+fn read_size(reader: csv.Reader, column: Str) -> Size {
+  inches.parse(read_cell(reader, column)) else fail ListError.bad_line(reader.line, :bad_size)
+}
+
+// Returns the position of the closest lumber that fits, and the first of them if there's a tie.
+pub fn find(list: [Stock], thickness: Size, width: Size) -> Size? {
+  claim (result is none) == every stock in list { not is_within_a_32nd(stock, thickness, width) }
+  claim if result is some(at) {
+    at < list.size and is_within_a_32nd(list[at], thickness, width)
+  }
+
+  claim if result is some(at) {
+    every stock in list {
+      misfit(list[at], thickness, width) <= misfit(stock, thickness, width)
+    }
+  }
+
+  at = try list.find_min_by(stock => misfit(stock, thickness, width))
+  if misfit(list[at], thickness, width) <= slack { at } else { none }
+}
+
+fn misfit(stock: Stock, thickness: Size, width: Size) -> Int {
+  max((stock.thickness - thickness).abs(), (stock.width - width).abs())
+}
+
+spec fn is_within_a_32nd(stock: Stock, thickness: Int, width: Int) -> Bool {
+  -2 <= stock.thickness - thickness <= 2 and -2 <= stock.width - width <= 2
+}

@@ -1,0 +1,32 @@
+fn complaint(text: Str) -> Text {
+  _ = parse(text) catch e { return "{e}" }
+  "none"
+}
+
+test "a list from a spreadsheet is read" {
+  expect parse("\u{feff}Width, Name ,price,thickness\r\n5 1/2, 5/4x6 ,9,1\r\n\r\n1.5,2x4,4,3.5\r\n")
+    == [
+      Stock { name: "5/4x6", thickness: 64, width: 352 },
+      Stock { name: "2x4", thickness: 96, width: 224 },
+    ]
+}
+
+test "a mistake in the list is named" {
+  head = "name,thickness,width\n2x4,1.5,3.5\n"
+  expect complaint(each("", "name,thickness,width\n")) == "the list has no lumber in it"
+  expect complaint("name,width\n2x4,3.5\n") == "the first line has no column called thickness"
+  expect complaint("{head} ,1,2\n") == "line 3: the name is blank"
+  expect complaint("{head}2x6,1.5,wide\n")
+    == "line 3: a size has to be in inches, such as 1.5 or 1 1/2"
+  expect complaint("{head}2x4,2,4\n") == "line 3: an earlier line has the same name"
+  expect complaint("{head}cedar,3 1/2,1 1/2\n")
+    == "line 3: an earlier line has the same size, so a shape can't tell them apart"
+  expect parse("{head}2x6,1.5\n") fails csv.ParseError { line: 3, kind: :wrong_cell_count }
+}
+
+test "the closest lumber wins, and then the first" {
+  list = parse("name,thickness,width\ndry,1.5,5.5\nwet,1.5,5 17/32\n")
+  expect [349, 350, 352, 353, 354, 356, 357].map(width => find(list, 96, width))
+    == [none, 0, 0, 0, 1, 1, none]
+  expect find(list, 99, 352) is none
+}
