@@ -1,5 +1,6 @@
 // Draws solids from their corners, and links them into a model's tables.
 import vectors { vec3 }
+import extra/space
 import ./model { Edge, Geometry, Link, Point, Step }
 
 // A solid, as the corners of each face in order.
@@ -52,6 +53,14 @@ pub fn slab(outline: [(F64, F64)], height: F64) -> Shape {
 
 pub fn Shape.map_corners(self, f: fn(Point) -> Point) -> Shape {
   Shape { faces: @faces.map(corners => corners.map(f)) }
+}
+
+pub fn Shape.moved(self, offset: Point) -> Shape { @map_corners(corner => corner + offset) }
+
+// Rotates about an axis through the origin, counterclockwise as seen from the axis's tip.
+pub fn Shape.rotated(self, axis: Point, degrees: F64) -> Shape {
+  turn = space.Quat.from_axis_angle(axis, degrees.to_radians()) else panic("an axis has a length")
+  @map_corners(corner => turn.rotate(corner))
 }
 
 pub fn geometry_of(shapes: [Shape]) -> Geometry {

@@ -11,7 +11,7 @@ import ./surface { Face }
 const max_planes = 6
 
 // Sizes are in 64ths of an inch. The length is from long point to long point, to the nearest 16th.
-pub data Reading { thickness: Int, width: Int, length: Int, cuts: Cuts }
+pub data Reading { thickness: Size, width: Size, length: Size, cuts: Cuts }
 
 // All of a solid's faces that lie in one plane, taken as one.
 data Plane { face: Face, normal: Point }

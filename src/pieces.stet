@@ -1,0 +1,67 @@
+// Decides what each solid is: a piece of lumber from the list, or something else.
+import ./cuts { Cuts }
+import ./inches
+import ./links { Linked }
+import ./lumber { Stock }
+import ./measure { Reading }
+import ./surface { Damage }
+
+// All that's needed to saw a board, so boards are identical when their pieces are equal.
+pub data Piece {
+  stock: Size,   // This is a position in the lumber list.
+  length: Size,  // This is in 64ths of an inch.
+  cuts: Cuts,
+}
+
+pub type Finding = piece(Piece) | unrecognized(Reason)
+
+pub type Reason = damaged(Damage) | not_a_board | no_lumber(thickness: Size, width: Size)
+
+pub Reason is Shown {
+  fn text(self) -> Text {
+    match self {
+      :damaged(damage) => "damaged: {damage}"
+      :not_a_board => "not a plain board with one straight cut at each end"
+      :no_lumber(thickness, width) =>
+        "no lumber in the list is {inches.format(thickness)} x {inches.format(width)}"
+    }
+  }
+}
+
+// Returns one finding for each solid, in the model's order.
+pub fn identify_all(linked: Linked, list: [Stock]) -> List<Finding> {
+  claim result.size == linked.geometry.solids.size
+
+  List.filled_by(linked.geometry.solids.size, solid => identify(linked, solid, list))
+}
+
+// The longest reading that matches the list wins. A square post has a reading for each side that it
+// could lie on, and the rank of the cuts picks the same one however the post was turned.
+fn identify(linked: Linked, solid: Size, list: [Stock]) -> Finding {
+  faces = surface.faces_of(linked, solid) catch damage { return :unrecognized(:damaged(damage)) }
+  readings = measure.readings_of(faces)
+  candidates = readings.filter_map(reading => piece_for(reading, list))
+  match candidates.min_by(piece => (-piece.length, piece.stock, piece.cuts.rank())) {
+    some(piece) => :piece(piece)
+    none => :unrecognized(why_unmatched(readings))
+  }
+}
+
+fn piece_for(reading: Reading, list: [Stock]) -> Piece? {
+  stock = try lumber.find(list, reading.thickness, reading.width)
+  if is_slice(reading.length, list[stock].thickness) { return none }
+  Piece { stock, length: reading.length, cuts: reading.cuts.standard() }
+}
+
+// A steel plate under a post has the post's cross section, but nobody should saw it.
+fn is_slice(length: Size, thickness: Size) -> Bool {
+  length == 0 or length + lumber.slack < thickness
+}
+
+fn why_unmatched(readings: [Reading]) -> Reason {
+  lengthwise =
+    readings.filter(each => 0 < each.thickness <= each.width <= each.length + lumber.slack)
+  longest =
+    lengthwise.min_by(each => (-each.length, each.thickness, each.width)) else return :not_a_board
+  :no_lumber(longest.thickness, longest.width)
+}

@@ -1,0 +1,149 @@
+import vectors { vec3 }
+import ./cuts { End }
+import ./drafting { Shape, Slope, board, geometry_of, sawn, slab }
+import ./links
+import ./model { Point }
+
+fn yard() -> List<Stock> {
+  lumber.parse("name,thickness,width\n2x4,1.5,3.5\n2x6,1.5,5.5\n2x10,1.5,9.25\n4x4,3.5,3.5\n")
+}
+
+fn finding_for(shape: Shape) -> Finding {
+  identify_all(links.check(geometry_of([shape])), yard())[0]
+}
+
+fn summary(shape: Shape) -> Text {
+  match finding_for(shape) {
+    :piece(piece) => "{yard()[piece.stock].name} {inches.format(piece.length)}"
+    :unrecognized(reason) => "{reason}"
+  }
+}
+
+test "the long direction is the length, if the list allows it" {
+  expect summary(board(1.5, 5.5, 96.0)) == "2x6 96\""
+  expect summary(board(5.5, 96.0, 1.5)) == "2x6 96\""
+  expect summary(board(1.5, 5.5, 3.5)) == "2x4 5 1/2\""
+  expect summary(board(1.5, 9.25, 6.0)) == "2x10 6\""
+  expect summary(board(3.5, 3.5, 3.5)) == "4x4 3 1/2\""
+}
+
+test "a shape that isn't in the list says why" {
+  expect summary(board(1.5, 4.0, 96.0)) == "no lumber in the list is 1 1/2\" x 4\""
+  expect summary(board(3.5, 3.5, 0.25)) == "no lumber in the list is 1/4\" x 3 1/2\""
+  expect summary(Shape { faces: [] }) == "damaged: it has no faces"
+  bevel_ripped = slab([(0.0, 0.0), (5.5, 0.0), (5.0, 1.5), (0.0, 1.5)], 96.0)
+  expect finding_for(bevel_ripped) == :unrecognized(:not_a_board)
+}
+
+test "a post that's drawn a little off square is the same piece either way" {
+  mitered = board(3.5, 3.52, 48.0, right: sawn(10.0, 0.0))
+  beveled = board(3.5, 3.52, 48.0, right: sawn(0.0, 10.0))
+  expect finding_for(mitered) == finding_for(beveled)
+}
+
+// ## Sawing what the list says
+
+type Tenths = Int where -600 <= it <= 600
+data Setting { miter: Tenths, bevel: Tenths }
+
+fn Setting.slope(self) -> Slope { sawn(F64(@miter) / 10.0, F64(@bevel) / 10.0) }
+
+fn Setting.end(self) -> End { End { miter: @miter, bevel: @bevel } }
+
+test "a sawn board gives back its length and settings" (left: Setting, right: Setting, extra: u8) {
+  shape = board(1.5, 5.5, 20.0 + F64(extra) / 7.0, left.slope(), right.slope())
+  xs = shape.faces.flat_map(face => face.map(corner => corner.x)).sorted_by(x => x)
+  :piece(piece) = finding_for(shape) else panic("it's a 2x6")
+  expect piece.stock == 1
+  expect piece.cuts == Cuts { left: left.end(), right: right.end() }.standard()
+  expect (F64(piece.length) / 64.0 - (xs[xs.size - 1] - xs[0])).abs() < 0.0333
+}
+
+// ## Moving and rotating
+
+data Motion { axis: [i8; 3], hundredths: u16, offset: [i32; 3] }
+
+// The offset reaches half a billion inches.
+fn Motion.apply(self, shape: Shape) -> Shape {
+  axis = vec3(F64(@axis[0]) + 0.5, F64(@axis[1]), F64(@axis[2]))
+  offset = vec3(F64(@offset[0]), F64(@offset[1]), F64(@offset[2])) / 4.3
+  shape.rotated(axis, F64(@hundredths) / 100.0).moved(offset)
+}
+
+type Section = Int where 0 <= it < 4
+
+// Lengths in 64ths and angles in 20ths of a degree often fall exactly halfway between two marks.
+test "moving or rotating a board never changes its piece" (
+  section: Section,
+  extra: u8,
+  left: Setting,
+  halves: Setting,
+  motion: Motion,
+) {
+  (thickness, width) = [(1.5, 5.5), (3.5, 3.5), (1.5, 5.53125), (1.5, 5.5390625)][section]
+  right = sawn(F64(halves.miter) / 20.0, F64(halves.bevel) / 20.0)
+  shape = board(thickness, width, 20.0 + F64(extra) / 64.0, left.slope(), right)
+  expect finding_for(motion.apply(shape)) == finding_for(shape)
+}
+
+test "nor does it change a tie, a cube, a wedge or a warped board" (motion: Motion) {
+  var warped = Shape { faces: [] }
+  for face in board(1.5, 5.5, 48.0).faces {
+    corners = face.map(p => if p == vec3(48.0, 2.75, 0.75) { vec3(48.002, p.y, p.z) } else { p })
+    warped.faces.push([corners[0], corners[1], corners[2]])
+    warped.faces.push([corners[0], corners[2], corners[3]])
+  }
+
+  for shape in [
+    board(1.5, 5.5, 96.03125),
+    board(1.5, 5.5, 96.0, right: sawn(11.25, 22.55)),
+    board(3.5, 3.5, 3.5),
+    slab([(0.0, 0.0), (5.5, 0.0), (0.0, 5.5)], 1.5),
+    slab([(0.0, 0.0), (3.5, 0.0), (0.0, 3.5)], 3.5),
+    warped,
+  ] {
+    expect finding_for(shape) is :piece(_)
+    expect finding_for(motion.apply(shape)) == finding_for(shape)
+  }
+}
+
+// ## A model of "the same board", which knows only corners
+
+// Centers the corners, tries all 24 rotations that keep the axes on the axes, and takes the least.
+fn fingerprint(shape: Shape) -> List<(Int, Int, Int)> {
+  var corners = shape.faces[0] + shape.faces[1], center = Point.zero()
+  for corner in corners { center += corner / 8.0 }
+  var prints = List<List<(Int, Int, Int)>>()
+  for x in directions() {
+    for y in directions().filter(y => y.dot(x) == 0.0) {
+      z = x.cross(y)
+      offsets = corners.map(corner => corner - center)
+      prints.push(offsets.map(p => (exact(p.dot(x)), exact(p.dot(y)), exact(p.dot(z)))).sorted())
+    }
+  }
+
+  prints.sorted()[0]
+}
+
+fn directions() -> List<Point> {
+  [vec3(1.0, 0.0, 0.0), vec3(0.0, 1.0, 0.0), vec3(0.0, 0.0, 1.0)].flat_map(axis => [axis, -axis])
+}
+
+fn exact(size: F64) -> Int { (size * 1024.0).to_int() else panic("it's a small board") }
+
+// These 625 boards include each one's mirror images.
+test "two boards are the same piece just if a rotation lays one on the other" {
+  thickness = each(1.5, 3.5)
+  leans = [-0.5, -0.25, 0.0, 0.25, 0.5]
+  slopes = leans.flat_map(back => leans.map(top => Slope { back, top }))
+  var piece_of = Map<List<(Int, Int, Int)>, Piece>()
+  for left in slopes {
+    for right in slopes {
+      shape = board(thickness, 3.5, 24.0, left, right)
+      :piece(piece) = finding_for(shape) else panic("it's in the list")
+      expect piece_of.get_or_insert(fingerprint(shape), piece) == piece
+    }
+  }
+
+  expect Set.of(piece_of.values()).size == piece_of.size
+}
