@@ -1,0 +1,71 @@
+// Gathers identical pieces into groups.
+import ./pieces { Finding, Piece, Reason }
+
+pub data Group { piece: Piece, solids: List<Size> }
+
+pub data Unrecognized { solid: Size, reason: Reason }
+
+pub data CutList { groups: List<Group>, unrecognized: List<Unrecognized> }
+
+// Takes a finding for each solid. Groups are in the lumber list's order, and then longest first, so
+// their order doesn't depend on where the boards are in the model.
+pub fn build(findings: [Finding]) -> CutList {
+  // Every solid appears exactly once.
+  claim every solid in 0..findings.size {
+    times_grouped(result.groups, solid) + times_unrecognized(result.unrecognized, solid) == 1
+  }
+
+  // Each is listed as what it was found to be, and nothing else is listed.
+  claim every group in result.groups { is_true_group(group, findings) }
+  claim every shape in result.unrecognized {
+    shape.solid < findings.size and findings[shape.solid] == :unrecognized(shape.reason)
+  }
+
+  // Identical pieces are never split between two groups.
+  claim every group in result.groups { groups_of(result.groups, group.piece) == 1 }
+
+  var groups = List<Group>(), unrecognized = List<Unrecognized>(), positions = Map<Piece, Size>()
+  for solid, finding in findings {
+    invariant every other: Int {
+      times_grouped(groups, other) + times_unrecognized(unrecognized, other)
+        == if 0 <= other < solid { 1 } else { 0 }
+    }
+
+    invariant every group in groups { is_true_group(group, findings) }
+    invariant every piece, at in positions { at < groups.size and groups[at].piece == piece }
+    invariant every piece: Piece {
+      groups_of(groups, piece) == if positions.has(piece) { 1 } else { 0 }
+    }
+
+    match finding {
+      :unrecognized(reason) => unrecognized.push(Unrecognized { solid, reason })
+      :piece(piece) => if positions.get(piece) is some(at) {
+        groups[at].solids.push(solid)
+      } else {
+        positions[piece] = groups.size
+        groups.push(Group { piece, solids: [solid] })
+      }
+    }
+  }
+
+  groups.sort_by(group => (group.piece.stock, -group.piece.length, group.piece.cuts.rank()))
+  CutList { groups, unrecognized }
+}
+
+spec fn times_grouped(groups: [Group], solid: Int) -> Int {
+  groups.sum(group => group.solids.count(member => member == solid))
+}
+
+spec fn times_unrecognized(shapes: [Unrecognized], solid: Int) -> Int {
+  shapes.count(shape => shape.solid == solid)
+}
+
+spec fn groups_of(groups: [Group], piece: Piece) -> Int {
+  groups.count(group => group.piece == piece)
+}
+
+spec fn is_true_group(group: Group, findings: [Finding]) -> Bool {
+  group.solids.size > 0 and every solid in group.solids {
+    solid < findings.size and findings[solid] == :piece(group.piece)
+  }
+}
