@@ -1,0 +1,85 @@
+// Lays out the cut list for a person. Solids are numbered from 1, as they are in the file.
+import unicode
+import ./cut_list { CutList, Group }
+import ./cuts { Angle, Cuts, End }
+import ./inches
+import ./labels
+import ./lumber { Stock }
+
+const legend = """
+  Lay each board on a wide face. Lengths run from long point to long point, and angles are
+  saw settings. Front, back, top and bottom say where the long point of the cut is.
+  """
+
+pub fn cut_list(list: CutList, stocks: [Stock]) -> Text {
+  var sections = List<Text>()
+  if not list.groups.is_empty() { sections.push(group_table(list.groups, stocks)) }
+  if list.groups.any(group => group.piece.cuts != Cuts {}) { sections.push("{legend}\n") }
+  if not list.unrecognized.is_empty() {
+    lines = list.unrecognized.map(shape => "  solid {shape.solid + 1}: {shape.reason}\n")
+    sections.push("Unrecognized shapes\n{lines.join("")}")
+  }
+
+  sections.push(totals(list))
+  sections.join("\n")
+}
+
+fn group_table(groups: [Group], stocks: [Stock]) -> Text {
+  var rows = List<List<Text>>()
+  rows.push(["Label", "Qty", "Lumber", "Length", "Left end", "Right end", "Solids"])
+  for index, group in groups {
+    rows.push([
+      labels.for_group(index),
+      "{group.solids.size}",
+      stocks[group.piece.stock].name,
+      inches.format(group.piece.length),
+      describe_end(group.piece.cuts.left),
+      describe_end(group.piece.cuts.right),
+      number_ranges(group.solids),
+    ])
+  }
+
+  unicode.format_table(rows, [:left, :right])
+}
+
+fn describe_end(end: End) -> Text {
+  var parts = List<Text>()
+  if end.miter != 0 {
+    parts.push("miter {degrees(end.miter)} {if end.miter > 0 { "back" } else { "front" }}")
+  }
+
+  if end.bevel != 0 {
+    parts.push("bevel {degrees(end.bevel)} {if end.bevel > 0 { "top" } else { "bottom" }}")
+  }
+
+  if parts.is_empty() { "square" } else { parts.join(", ") }
+}
+
+fn degrees(angle: Angle) -> Text {
+  (whole, tenths) = (angle.abs() / 10, angle.abs() % 10)
+  if tenths == 0 { "{whole}°" } else { "{whole}.{tenths}°" }
+}
+
+// Shortens each run of solids, as in "1-8, 12".
+fn number_ranges(solids: [Size]) -> Text {
+  var ranges = List<Text>(), start = 0
+  for at, solid in solids {
+    if solids.get(at + 1) == solid + 1 { continue }
+    ranges.push(if start == at { "{solid + 1}" } else { "{solids[start] + 1}-{solid + 1}" })
+    start = at + 1
+  }
+
+  ranges.join(", ")
+}
+
+fn totals(list: CutList) -> Text {
+  pieces = list.groups.sum(group => group.solids.size)
+  solids = (pieces + list.unrecognized.size).with_noun("solid", "solids")
+  groups = list.groups.size.with_noun("group", "groups")
+  "{solids}: {pieces.with_noun("piece", "pieces")} in {groups}, {list.unrecognized.size} unrecognized\n"
+}
+
+expect number_ranges([0, 1, 2, 4, 6, 7]) == "1-3, 5, 7-8"
+expect describe_end(End {}) == "square"
+expect describe_end(End { miter: -225 }) == "miter 22.5° front"
+expect describe_end(End { miter: 450, bevel: -5 }) == "miter 45° back, bevel 0.5° bottom"
