@@ -7,6 +7,8 @@ pub data Unrecognized { solid: Size, reason: Reason }
 
 pub data CutList { groups: List<Group>, unrecognized: List<Unrecognized> }
 
+pub fn CutList.piece_count(self) -> Int { @groups.sum(group => group.solids.size) }
+
 // Takes a finding for each solid. Groups are in the lumber list's order, and then longest first, so
 // their order doesn't depend on where the boards are in the model.
 pub fn build(findings: [Finding]) -> CutList {

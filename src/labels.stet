@@ -1,4 +1,5 @@
 // The labels that are penciled on the pieces.
+import ./cut_list { CutList }
 
 // Labels the groups A to Z, then AA, AB and so on.
 pub fn for_group(index: Size) -> Text {
@@ -8,6 +9,17 @@ pub fn for_group(index: Size) -> Text {
   var label = if index < 26 { "" } else { for_group(index / 26 - 1) }
   label.push('A' + u8(index % 26))
   label
+}
+
+// Returns each solid's label, which is empty for an unrecognized shape.
+pub fn for_solids(list: CutList) -> List<Text> {
+  var labels: List<Text> = List.filled(list.piece_count() + list.unrecognized.size, "")
+  for index, group in list.groups {
+    label = for_group(index)
+    for solid in group.solids { labels[solid] = label }
+  }
+
+  labels
 }
 
 spec fn counted_to(letters: [u8]) -> Int {

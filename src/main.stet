@@ -3,6 +3,7 @@ import cli
 import io
 import system
 import ./cut_list { CutList }
+import ./labels
 import ./links
 import ./lumber { Stock }
 import ./model
@@ -13,17 +14,28 @@ import ./report
 data Options { command: Command }
 
 type Command =
-  | cut(model: cli.File, lumber: cli.File)  // print the cut list
+  | cut(model: cli.File, lumber: cli.File, Cut)  // print the cut list, and label the model's pieces
 
+data Cut {
+  dry_run: Bool,  // leave the model as it is
+}
+
+Cut is cli.Cli { dry_run as "-n --dry-run" }
 Options is cli.Cli { command as "COMMAND" }
 
 // The ways that a run can go wrong. Each one holds the message for the user.
 type Failure = damaged_solids(Text) | bad_input(Text) | write_failed(Text)
 
-fn cut(model_path: Path, lumber_path: Path) {
+fn cut(model_path: Path, lumber_path: Path, is_dry_run: Bool) {
+  claim if is_dry_run { io.update never called }
+  claim never uses files except [files.read, io.update]
+
   stocks = read_lumber(lumber_path)
   bytes = io.read(model_path) catch e { fail Failure.bad_input("{e}") }
   list = list_cuts(bytes, stocks) catch e { fail Failure.bad_input("{model_path}: {e}") }
+
+  // This comes first, so that nobody gets a list whose labels aren't in the model.
+  if not is_dry_run { save_labels(model_path, bytes, list) }
   print(report.cut_list(list, stocks))
 
   damaged = list.unrecognized.count(shape => shape.reason is :damaged(_))
@@ -39,6 +51,18 @@ fn list_cuts(bytes: [u8], stocks: [Stock]) -> CutList {
   cut_list.build(pieces.identify_all(linked, stocks))
 }
 
+// If the designer saved the model after it was read, these labels may be wrong for it, and writing
+// them would undo that work. Another run that wrote the very same labels does no harm.
+fn save_labels(path: Path, measured: [u8], list: CutList) {
+  labeled = model.with_labels(measured, labels.for_solids(list))
+  io.update(path, current => {
+    if current != measured and current != labeled[..] { fail io.error(path, :changed) }
+    labeled
+  }) catch e {
+    fail Failure.write_failed("the labels couldn't be saved: {e}")
+  }
+}
+
 fn read_lumber(path: Path) -> List<Stock> {
   text = io.read_text(path) catch e { fail Failure.bad_input("{e}") }
   lumber.parse(text) catch e { fail Failure.bad_input("{path}: {e}") }
@@ -52,7 +76,8 @@ fn print(text: Str) {
 
 fn run(command: Command) {
   match command {
-    :cut(model_file, lumber_file) => cut(model_file.path(), lumber_file.path())
+    :cut(model_file, lumber_file, options) =>
+      cut(model_file.path(), lumber_file.path(), options.dry_run)
   }
 }
 

@@ -1,7 +1,9 @@
 // These tests run the real main on a simulated machine.
 import tasks
 import vectors { vec3 }
-import server/scenarios { CommandResult, run_command, write_file }
+import server/scenarios {
+  CommandResult, check_all_or_nothing, check_concurrent, read_file_bytes, run_command, write_file,
+}
 import ./drafting { Shape, board, geometry_of, sawn }
 
 const yard = "name,thickness,width\n2x4,1.5,3.5\n2x6,1 1/2,5 1/2\n"
@@ -96,6 +98,55 @@ test "input that can't be used is refused, and its file is named" with scenarios
     expect run_command("cut deck blank") == refusal("blank: line 2: the name is blank")
     expect run_command("cut deck").exit_code == 2
   })
+}
+
+fn saved_deck() -> List<u8> { read_file_bytes("deck") else panic("the model is there") }
+
+test "the labels in the model are the list's, and nothing else changes" with scenarios {
+  with_tool(() => {
+    for _ in 0..2 {
+      expect run_command("cut deck yard") == CommandResult { stdout: small_list }
+      expect model.decode(saved_deck()).labels == ["C", "A", "", "C", "B"]
+      expect model.encode(model.decode(saved_deck()).geometry) == small_deck()
+    }
+  })
+}
+
+test "no stale label is left after the lumber list changes" with scenarios {
+  with_tool(() => {
+    expect run_command("cut deck yard").exit_code == 0
+    write_file("yard", "name,thickness,width\n2x6,1.5,5.5\n")
+    expect run_command("cut deck yard").exit_code == 0
+    expect model.decode(saved_deck()).labels == ["A", "", "", "A", ""]
+  })
+}
+
+test "a dry run leaves the model alone" with scenarios {
+  with_tool(() => {
+    expect run_command("cut deck yard --dry-run") == CommandResult { stdout: small_list }
+    expect saved_deck() == small_deck()
+  })
+}
+
+test "whatever fails, the model has the old labels or the new ones" with scenarios {
+  with_tool(() => check_all_or_nothing("cut deck yard"))
+}
+
+test "two runs at once act as if one ran after the other" with scenarios {
+  other = each("cut deck yard", "cut deck yard --dry-run", "cut deck short")
+  with_tool(() => {
+    write_file("short", "name,thickness,width\n2x6,1.5,5.5\n")
+    check_concurrent("cut deck yard", other, busy: ["changed"])
+  })
+}
+
+test "a model that was saved meanwhile isn't overwritten"
+    with Fs, Disk, FileInfo, FileControl = system.FakeDisk.new() {
+  newer = model_of([board(1.5, 3.5, 96.0)])
+  io.save("deck", newer)
+  list = list_cuts(small_deck(), lumber.parse(yard))
+  expect save_labels("deck", small_deck(), list) fails Failure.write_failed(_)
+  expect io.read("deck") == newer
 }
 
 test "a changed byte never loses a solid, hangs or panics" (position: u16, byte: u8) {

@@ -158,3 +158,23 @@ fn put_step(edit out: List<u8>, step: Step) {
 }
 
 fn put_steps(edit out: List<u8>, steps: List<Step>) { put_list(edit out, steps, put_step) }
+
+// Takes a model file and a label for each of its solids, and returns the file with those labels.
+pub fn with_labels(file: [u8], labels: [Text]) -> List<u8> {
+  require labels.size * label_bytes <= file.size
+  require every label in labels { label.size <= label_bytes }
+
+  // Only the labels, at the end of the file, can change.
+  spec geometry_size = file.size - labels.size * 8
+  claim result.size == file.size and result[..geometry_size] == file[..geometry_size]
+
+  var out = copy file[..file.size - labels.size * label_bytes]
+  for at, label in labels {
+    invariant out.size == geometry_size + at * 8 and out[..geometry_size] == file[..geometry_size]
+
+    out.extend(label)
+    out.grow_by(label_bytes - label.size, 0)
+  }
+
+  out
+}

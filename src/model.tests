@@ -63,3 +63,8 @@ test "a coordinate has to be a number within a billion inches" {
   points: List<Point> = [vec3(1e9, -1e9, 0.0), vec3(0.0, bad, 0.0)]
   expect decode(encode(Geometry { points })) fails :bad_point(1)
 }
+
+test "a new label replaces all of the old one" {
+  expect with_labels(with_label("ABCDEFGH"), ["Z"]) == with_label("Z\0\0\0\0\0\0\0")
+  expect with_labels(with_label("ABCDEFGH"), [""]) == tiny_file()
+}

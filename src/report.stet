@@ -73,10 +73,11 @@ fn number_ranges(solids: [Size]) -> Text {
 }
 
 fn totals(list: CutList) -> Text {
-  pieces = list.groups.sum(group => group.solids.size)
-  solids = (pieces + list.unrecognized.size).with_noun("solid", "solids")
+  unrecognized = list.unrecognized.size
+  solids = (list.piece_count() + unrecognized).with_noun("solid", "solids")
+  pieces = list.piece_count().with_noun("piece", "pieces")
   groups = list.groups.size.with_noun("group", "groups")
-  "{solids}: {pieces.with_noun("piece", "pieces")} in {groups}, {list.unrecognized.size} unrecognized\n"
+  "{solids}: {pieces} in {groups}, {unrecognized} unrecognized\n"
 }
 
 expect number_ranges([0, 1, 2, 4, 6, 7]) == "1-3, 5, 7-8"
