@@ -15,6 +15,7 @@ data Options { command: Command }
 
 type Command =
   | cut(model: cli.File, lumber: cli.File, Cut)  // print the cut list, and label the model's pieces
+  | show(model: cli.File)                        // print each solid's label and where it is
 
 data Cut {
   dry_run: Bool,  // leave the model as it is
@@ -63,6 +64,18 @@ fn save_labels(path: Path, measured: [u8], list: CutList) {
   }
 }
 
+fn show(path: Path) {
+  claim never uses files except [files.read]
+
+  bytes = io.read(path) catch e { fail Failure.bad_input("{e}") }
+  print(list_solids(bytes) catch e { fail Failure.bad_input("{path}: {e}") })
+}
+
+fn list_solids(bytes: [u8]) -> Text {
+  decoded = model.decode(bytes)
+  report.solid_table(links.check(decoded.geometry), decoded.labels)
+}
+
 fn read_lumber(path: Path) -> List<Stock> {
   text = io.read_text(path) catch e { fail Failure.bad_input("{e}") }
   lumber.parse(text) catch e { fail Failure.bad_input("{path}: {e}") }
@@ -78,6 +91,7 @@ fn run(command: Command) {
   match command {
     :cut(model_file, lumber_file, options) =>
       cut(model_file.path(), lumber_file.path(), options.dry_run)
+    :show(model_file) => show(model_file.path())
   }
 }
 

@@ -121,6 +121,28 @@ test "no stale label is left after the lumber list changes" with scenarios {
   })
 }
 
+test "show prints each solid's label and its middle" with scenarios {
+  with_tool(() => {
+    stud = board(1.5, 3.5, 96.0)
+    open_box = Shape { faces: stud.faces[1..] }
+    write_file("deck", model_of([
+      stud.moved(vec3(0.0, -16.0, 30.25)),
+      open_box,
+      Shape { faces: [] },
+    ]))
+    expect run_command("cut deck yard").exit_code == 1
+    stdout = """
+      Solid  Label      X       Y      Z
+          1  A      48.00  -16.00  30.25
+          2  -      48.00    0.00   0.00
+          3  -
+
+      """
+    expect run_command("show deck") == CommandResult { stdout }
+    expect run_command("show yard") == refusal("yard: this isn't a deck model")
+  })
+}
+
 test "a dry run leaves the model alone" with scenarios {
   with_tool(() => {
     expect run_command("cut deck yard --dry-run") == CommandResult { stdout: small_list }

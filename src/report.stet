@@ -4,7 +4,9 @@ import ./cut_list { CutList, Group }
 import ./cuts { Angle, Cuts, End }
 import ./inches
 import ./labels
+import ./links { Linked }
 import ./lumber { Stock }
+import ./surface
 
 const legend = """
   Lay each board on a wide face. Lengths run from long point to long point, and angles are
@@ -78,6 +80,22 @@ fn totals(list: CutList) -> Text {
   pieces = list.piece_count().with_noun("piece", "pieces")
   groups = list.groups.size.with_noun("group", "groups")
   "{solids}: {pieces} in {groups}, {unrecognized} unrecognized\n"
+}
+
+// Lists each solid with the label that's saved for it and its middle, to find it in the design.
+pub fn solid_table(linked: Linked, saved_labels: [Text]) -> Text {
+  var rows = List<List<Text>>()
+  rows.push(["Solid", "Label", "X", "Y", "Z"])
+  for solid, label in saved_labels {
+    var row: List<Text> = ["{solid + 1}", if label.is_empty() { "-" } else { label }]
+    if surface.center_of(linked, solid) is some(center) {
+      for coordinate in [center.x, center.y, center.z] { row.push(coordinate.to_fixed(2)) }
+    }
+
+    rows.push(row)
+  }
+
+  unicode.format_table(rows, [:right, :left, :right, :right, :right])
 }
 
 expect number_ranges([0, 1, 2, 4, 6, 7]) == "1-3, 5, 7-8"

@@ -1,4 +1,5 @@
 // Follows one solid's links down to its corners, and checks that they make a closed surface.
+import extra/space
 import ./links { Linked }
 import ./model { Geometry, Link, Point, Step }
 import ./precision { tolerance }
@@ -36,6 +37,14 @@ pub fn faces_of(linked: Linked, solid: Size) -> List<Face> {
   faces = face_links.map(face => trace_face(geometry, face))
   check_closed(geometry, face_links)
   faces
+}
+
+// Returns the middle of the box around a solid, even a damaged one, or none if it has no corners.
+pub fn center_of(linked: Linked, solid: Size) -> Point? {
+  geometry = linked.geometry
+  steps = steps_of(geometry, geometry.solids[solid])
+  if steps.is_empty() { return none }
+  space.Bounds.from_points(steps.map(step => geometry.points[ends_of(geometry, step).0])).center()
 }
 
 // Returns none for a sliver, which is too thin to face any particular way.
@@ -92,15 +101,14 @@ fn area_of(ring: [Point]) -> Point {
 // A surface has no gaps if each of its edges is walked once forward and once backward.
 fn check_closed(geometry: Geometry, face_links: [Link]) {
   var walks = Map<Step, Int>()
-  for face in face_links {
-    for loop_link in geometry.faces[face] {
-      for step in geometry.loops[loop_link] { walks.increment(step) }
-    }
-  }
-
+  for step in steps_of(geometry, face_links) { walks.increment(step) }
   for step, times in walks {
     if times != 1 or not walks.has(Step { ..step, is_backward: not step.is_backward }) {
       fail Damage.unpaired_edge(step.edge)
     }
   }
+}
+
+fn steps_of(geometry: Geometry, face_links: [Link]) -> List<Step> {
+  face_links.flat_map(face => geometry.faces[face]).flat_map(index => geometry.loops[index])
 }
