@@ -3,12 +3,14 @@ import cli
 import io
 import system
 import ./cut_list { CutList }
+import ./drafting
 import ./labels
 import ./links
 import ./lumber { Stock }
 import ./model
 import ./pieces
 import ./report
+import ./sample
 
 // Works out what to saw for a deck model.
 data Options { command: Command }
@@ -16,6 +18,7 @@ data Options { command: Command }
 type Command =
   | cut(model: cli.File, lumber: cli.File, Cut)  // print the cut list, and label the model's pieces
   | show(model: cli.File)                        // print each solid's label and where it is
+  | sample(model: cli.File)                      // write a sample deck to a new file
 
 data Cut {
   dry_run: Bool,  // leave the model as it is
@@ -76,6 +79,11 @@ fn list_solids(bytes: [u8]) -> Text {
   report.solid_table(links.check(decoded.geometry), decoded.labels)
 }
 
+fn write_sample(path: Path) {
+  bytes = model.encode(drafting.geometry_of(sample.deck()))
+  io.save_new(path, bytes) catch e { fail Failure.write_failed("{e}") }
+}
+
 fn read_lumber(path: Path) -> List<Stock> {
   text = io.read_text(path) catch e { fail Failure.bad_input("{e}") }
   lumber.parse(text) catch e { fail Failure.bad_input("{path}: {e}") }
@@ -92,6 +100,7 @@ fn run(command: Command) {
     :cut(model_file, lumber_file, options) =>
       cut(model_file.path(), lumber_file.path(), options.dry_run)
     :show(model_file) => show(model_file.path())
+    :sample(model_file) => write_sample(model_file.path())
   }
 }
 

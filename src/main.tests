@@ -1,4 +1,5 @@
 // These tests run the real main on a simulated machine.
+import random
 import tasks
 import vectors { vec3 }
 import server/scenarios {
@@ -169,6 +170,36 @@ test "a model that was saved meanwhile isn't overwritten"
   list = list_cuts(small_deck(), lumber.parse(yard))
   expect save_labels("deck", small_deck(), list) fails Failure.write_failed(_)
   expect io.read("deck") == newer
+}
+
+test "the sample never replaces a file" with scenarios {
+  with_tool(() => {
+    expect run_command("sample deck")
+      == CommandResult { exit_code: 3, stderr: "cutlist: \"deck\": it already exists\n" }
+    expect saved_deck() == small_deck()
+  })
+}
+
+const sample_lumber: [u8] = embed "../examples/lumber.csv"
+const sample_list: [u8] = embed "../examples/cut-list.txt"
+
+test "the sample deck has the cut list in examples/" with scenarios {
+  with_tool(() => {
+    write_file("lumber.csv", sample_lumber)
+    expect run_command("sample new") == CommandResult {}
+    expect run_command("cut new lumber.csv") == CommandResult { stdout: sample_list.utf8_lossy() }
+  })
+}
+
+test "scattering the sample deck's solids changes nothing in its list" (seed: u32) {
+  var rng = random.new(u64(seed)), shapes = List<Shape>()
+  for shape in sample.deck() {
+    axis = vec3(rng.float() - 0.5, rng.float() - 0.5, rng.float() - 0.5)
+    shapes.push(shape.moved(axis * 10_000.0).rotated(axis, rng.float() * 360.0))
+  }
+
+  stocks = lumber.parse(sample_lumber.utf8_lossy())
+  expect report.cut_list(list_cuts(model_of(shapes), stocks), stocks) == sample_list.utf8_lossy()
 }
 
 test "a changed byte never loses a solid, hangs or panics" (position: u16, byte: u8) {
