@@ -79,7 +79,7 @@ fn totals(list: CutList) -> Text {
   solids = (list.piece_count() + unrecognized).with_noun("solid", "solids")
   pieces = list.piece_count().with_noun("piece", "pieces")
   groups = list.groups.size.with_noun("group", "groups")
-  "{solids}: {pieces} in {groups}, {unrecognized} unrecognized\n"
+  "{solids}: {pieces} in {groups}, {unrecognized.with_commas()} unrecognized\n"
 }
 
 // Lists each solid with the label that's saved for it and its middle, to find it in the design.

@@ -22,5 +22,15 @@ printf 'name,thickness,width\n2x4,1.5,3.5\n' > lumber.csv
 expect_exit 2 "$PROGRAM" cut missing lumber.csv
 expect_text err 'no such file or folder'
 
+expect_exit 0 "$PROGRAM" sample deck.model
+expect_exit 0 "$PROGRAM" cut deck.model lumber.csv
+expect_text out '66 solids: 2 pieces in 2 groups, 64 unrecognized'
+expect_exit 0 "$PROGRAM" show deck.model
+expect_text out '66  A'
+
+head -c 1000 deck.model > short.model
+expect_exit 2 "$PROGRAM" cut short.model lumber.csv
+expect_text err 'cut short'
+
 expect_exit 0 "$PROGRAM" --help
 expect_text out usage
