@@ -41,6 +41,23 @@ test "a post that's drawn a little off square is the same piece either way" {
   expect finding_for(mitered) == finding_for(beveled)
 }
 
+test "a board with a hole through it is sound, but it's no plain board" {
+  outside = slab([(0.0, 0.0), (96.0, 0.0), (96.0, 5.5), (0.0, 5.5)], 1.5)
+  hole = slab([(10.0, 2.0), (10.0, 3.0), (11.0, 3.0), (11.0, 2.0)], 1.5)
+  var geometry = geometry_of([Shape { faces: outside.faces + hole.faces }])
+
+  // The hole's two caps become inner loops of the bottom and the top.
+  geometry.faces = [[0, 6], [1, 7], [2], [3], [4], [5], [8], [9], [10], [11]]
+  geometry.solids[0].truncate(10)
+  expect identify_all(links.check(geometry), yard()) == [:unrecognized(:not_a_board)]
+}
+
+test "two boards that were joined into one solid aren't taken for one board" {
+  stud = board(1.5, 3.5, 48.0)
+  other = stud.moved(each(vec3(49.0, 0.0, 0.0), vec3(24.0, 0.0, 0.0), vec3(0.0, 2.0, 0.0)))
+  expect finding_for(Shape { faces: stud.faces + other.faces }) == :unrecognized(:not_a_board)
+}
+
 // ## Sawing what the list says
 
 type Tenths = Int where -600 <= it <= 600
@@ -105,6 +122,12 @@ test "nor does it change a tie, a cube, a wedge or a warped board" (motion: Moti
     expect finding_for(shape) is :piece(_)
     expect finding_for(motion.apply(shape)) == finding_for(shape)
   }
+}
+
+test "coordinates that went through single precision still give the same piece" (degrees: u16) {
+  shape = board(1.5, 5.5, 96.0, sawn(22.5, 0.0), sawn(45.0, 30.0))
+  placed = shape.rotated(vec3(1.0, 2.0, 3.0), F64(degrees)).moved(vec3(100.0, 200.0, 50.0))
+  expect finding_for(placed.map_corners(corner => corner.to_f32().to_f64())) == finding_for(shape)
 }
 
 // ## A model of "the same board", which knows only corners
