@@ -21,3 +21,18 @@
    whose links are broken, is never passed off as a board.
 5. The label on a solid is the one on its line of the cut list, and no two lines have the same label.
 6. Writing labels changes nothing else in my model, and never leaves it half written.
+
+## Other rules
+- If a solid can be sawn from the list in more than one way, the longest wins, so a 3 1/2" block of 2x6
+  is listed as 5 1/2" of 2x4.
+- Sizes are compared in 64ths of an inch. The closest lumber wins, and then the earlier line.
+- A lumber list is refused if it's empty, or repeats a name or a size. Its other columns are ignored,
+  and thickness and width may be in either order. A fraction has to be less than one, so `11/2` is
+  refused.
+- Groups are in the lumber list's order, and then longest first. They're labeled A to Z, AA, AB and so on.
+- A board is described in the position with the least bevel, and then with its squarer end on the left.
+- Faces that lie in one plane, to 1/300", count as one side. Two end cuts may meet in a point.
+- Each run replaces every label, and clears those of unrecognized shapes.
+- Labels are saved before the list is printed. If they can't be, or the model was changed during the
+  run, no list is printed.
+- `sample` never replaces a file.
