@@ -21,8 +21,7 @@ pub fn prism(near: [Point], far: [Point]) -> Shape {
   Shape { faces }
 }
 
-// How an end leans: how much longer the board gets for each inch toward the back, and toward the
-// top.
+// How much longer an end makes the board for each inch toward the back, and toward the top.
 pub data Slope { back: F64 = 0.0, top: F64 = 0.0 }
 
 // The end that a saw makes, given its settings in degrees.

@@ -80,16 +80,9 @@ fn check_owners(owner_kind: Kind, owners: [List<Link>], kind: Kind, count: Size)
 
   var uses = List.filled(count, 0)
   for index, links in owners {
-    invariant uses.size == count
-    invariant every done in owners[..index] {
-      every link in done { 0 <= link < count }
-    }
-
     invariant every part in 0..count { uses[part] == links_to(part, owners[..index]) }
 
     for at, link in links {
-      invariant uses.size == count
-      invariant every done in links[..at] { 0 <= done < count }
       invariant every part in 0..count {
         uses[part] == links_to(part, owners[..index]) + links[..at].count(done => done == part)
       }
