@@ -32,6 +32,8 @@
 - Groups are in the lumber list's order, and then longest first. They're labeled A to Z, AA, AB and so on.
 - A board is described in the position with the least bevel, and then with its squarer end on the left.
 - Faces that lie in one plane, to 1/300", count as one side. Two end cuts may meet in a point.
+- A solid that's made of separate shells is unrecognized, even if they lie on top of each other. It
+  isn't damaged, so the exit code stays 0.
 - Each run replaces every label, and clears those of unrecognized shapes.
 - Labels are saved before the list is printed. If they can't be, or the model was changed during the
   run, no list is printed.

@@ -39,6 +39,8 @@ pub fn identify_all(linked: Linked, list: [Stock]) -> List<Finding> {
 // could lie on, and the rank of the cuts picks the same one however the post was turned.
 fn identify(linked: Linked, solid: Size, list: [Stock]) -> Finding {
   faces = surface.faces_of(linked, solid) catch damage { return :unrecognized(:damaged(damage)) }
+  if surface.shell_count(linked, solid) != 1 { return :unrecognized(:not_a_board) }
+
   readings = measure.readings_of(faces)
   candidates = readings.filter_map(reading => piece_for(reading, list))
   match candidates.min_by(piece => (-piece.length, piece.stock, piece.cuts.rank())) {

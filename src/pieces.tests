@@ -58,6 +58,22 @@ test "two boards that were joined into one solid aren't taken for one board" {
   expect finding_for(Shape { faces: stud.faces + other.faces }) == :unrecognized(:not_a_board)
 }
 
+// Each copy is within the tolerance of the board's own planes, so only the links tell them apart.
+test "nor are copies of a board that lie on top of each other" {
+  stud = board(1.5, 5.5, 96.0)
+  twin = stud.moved(each(vec3(0.0001, 0.0, 0.0), vec3(0.0, 0.003, 0.0), vec3(0.0, 0.0, -1e-9)))
+  inside_out = stud.moved(vec3(0.0002, 0.0, 0.0)).faces.map(face => face.reversed())
+  expect finding_for(Shape { faces: stud.faces + twin.faces }) == :unrecognized(:not_a_board)
+  expect finding_for(Shape { faces: stud.faces + twin.faces + inside_out })
+    == :unrecognized(:not_a_board)
+}
+
+test "nor is a board with a loose film on it" {
+  film = board(0.001, 1.0, 1.0).moved(vec3(10.0, 0.0, 0.75))
+  expect finding_for(Shape { faces: board(1.5, 5.5, 96.0).faces + film.faces })
+    == :unrecognized(:not_a_board)
+}
+
 // ## Sawing what the list says
 
 type Tenths = Int where -600 <= it <= 600

@@ -1,4 +1,5 @@
 // Follows one solid's links down to its corners, and checks that they make a closed surface.
+import graph
 import extra/space
 import ./links { Linked }
 import ./model { Geometry, Link, Point, Step }
@@ -37,6 +38,22 @@ pub fn faces_of(linked: Linked, solid: Size) -> List<Face> {
   faces = face_links.map(face => trace_face(geometry, face))
   check_closed(geometry, face_links)
   faces
+}
+
+// Counts a solid's separate surfaces. Two faces are on the same one if they share an edge.
+pub fn shell_count(linked: Linked, solid: Size) -> Int {
+  geometry = linked.geometry
+  face_links = geometry.solids[solid]
+  var shells = graph.UnionFind.new(), count = face_links.size, face_at_edge = Map<Link, Size>()
+  for at, face in face_links {
+    for index in geometry.faces[face] {
+      for step in geometry.loops[index] {
+        if face_at_edge.put(step.edge, at) is some(other) and shells.union(at, other) { count -= 1 }
+      }
+    }
+  }
+
+  count
 }
 
 // Returns the middle of the box around a solid, even a damaged one, or none if it has no corners.

@@ -58,3 +58,10 @@ test "a face may be bent by a hair, and no more" {
   geometry.points[0].x += 0.02
   expect verdict(geometry) == "face 1 isn't flat"
 }
+
+test "shells that share only a corner are still separate" {
+  neighbor = stud().moved(vec3(96.0, 3.5, 1.5))
+  geometry = geometry_of([stud(), Shape { faces: stud().faces + neighbor.faces }])
+  expect geometry.points.size == 8 + 15
+  expect [0, 1].map(solid => shell_count(links.check(geometry), solid)) == [1, 2]
+}
