@@ -11,6 +11,10 @@
   change just under halfway between two marks, where no round dimension falls.
 - **Should notched boards be recognized?** The spec speaks only of lengths and end cuts. A board with a
   notch, a hole, a rip or two cuts on one end is unrecognized, so that no cut goes unmentioned.
+- **How closely does a sawn piece have to match the design?** The spec doesn't say. Here each cut has
+  to pass within 1/8" of the design's corners, on the lumber's listed size. Past about 70°, a tenth of
+  a degree can move a corner by more than that. So a long taper, such as a 48" by 5 1/2" triangle, is
+  unrecognized unless some setting happens to give it. Printing finer angles would list more of them.
 
 ## Rules that must always hold
 1. Every solid appears exactly once, in the cut list or among the unrecognized shapes.
@@ -31,7 +35,9 @@
   refused.
 - Groups are in the lumber list's order, and then longest first. They're labeled A to Z, AA, AB and so on.
 - A board is described in the position with the least bevel, and then with its squarer end on the left.
-- Faces that lie in one plane, to 1/300", count as one side. Two end cuts may meet in a point.
+- Faces that lie in one plane, to 1/300", count as one side.
+- Two end cuts may meet at the board's edge. If they cross inside it in the design, or by more than
+  1/32" when they're sawn as printed, the shape is unrecognized.
 - A solid that's made of separate shells is unrecognized, even if they lie on top of each other. It
   isn't damaged, so the exit code stays 0.
 - Each run replaces every label, and clears those of unrecognized shapes.

@@ -3,15 +3,23 @@
 // Every direction comes from the solid's own faces and none from the model's axes. That's why
 // moving or rotating a solid doesn't change what's found.
 import ./cuts { Angle, Cuts, End }
+import ./drafting { Slope }
 import ./model { Point }
 import ./precision { nearest, rounded, tolerance }
+import ./sawing { Block, Tip }
 import ./surface { Face }
 
 // Four sides and two ends.
 const max_planes = 6
 
 // Sizes are in 64ths of an inch. The length is from long point to long point, to the nearest 16th.
-pub data Reading { thickness: Size, width: Size, length: Size, cuts: Cuts }
+pub data Reading {
+  thickness: Size,
+  width: Size,
+  length: Size,
+  cuts: Cuts,
+  drawn: Block,  // This is the shape before any rounding.
+}
 
 // All of a solid's faces that lie in one plane, taken as one.
 data Plane { face: Face, normal: Point }
@@ -83,11 +91,24 @@ fn read_as(planes: [Plane], corners: [Point], top: Plane, back: Plane) -> Readin
   [left, right] = ends.sorted_by(plane => plane.normal.dot(rightward)) else return none
   if not (left.normal.dot(rightward) < 0.0 < right.normal.dot(rightward)) { return none }
 
+  length = span_of(corners, rightward)
+  middle = length.centered(width.centered(thickness.centered(corners[0])))
+  drawn = Block {
+    thickness: thickness.size(),
+    width: width.size(),
+    left: tip_of(left, axes, middle),
+    right: tip_of(right, axes, middle),
+  }
+
+  // Ends that meet inside the board have cut off one of its long edges, and maybe a long point.
+  if not drawn.ends_stay_apart(tolerance) { return none }
+
   Reading {
     thickness: nearest(thickness.size() * 64.0),
     width: nearest(width.size() * 64.0),
-    length: nearest(span_of(corners, rightward).size() * 16.0) * 4,
+    length: nearest(length.size() * 16.0) * 4,
     cuts: Cuts { left: saw_settings(left, axes), right: saw_settings(right, axes) },
+    drawn,
   }
 }
 
@@ -103,8 +124,21 @@ fn span_of(corners: [Point], direction: Point) -> Span {
 
 fn Span.size(self) -> F64 { (@high - @low).dot(@direction) }
 
+// Slides a point along the span, to halfway between its ends.
+fn Span.centered(self, point: Point) -> Point {
+  point + @direction * ((@low - point).dot(@direction) + @size() / 2.0)
+}
+
 fn is_side(plane: Plane, span: Span) -> Bool {
   plane.face.lies_on(span.low, span.direction) or plane.face.lies_on(span.high, span.direction)
+}
+
+fn tip_of(end: Plane, axes: Axes, middle: Point) -> Tip {
+  normal = end.normal / end.normal.dot(axes.rightward).abs()
+  Tip {
+    reach: normal.dot(end.anchor() - middle),
+    slope: Slope { back: -normal.dot(axes.backward), top: -normal.dot(axes.upward) },
+  }
 }
 
 // The miter is the swing of the saw's table, and the bevel is the tilt of its blade. An end's

@@ -85,6 +85,25 @@ test "two ends that cross are no board" {
   expect all_readings(board(1.5, 5.5, 1.0, right: Slope { back: 1.0 })).is_empty()
 }
 
+// The ends meet along a line that runs from the front edge to the bottom, so no side is missing.
+test "nor are two ends that cut off one long edge between them" {
+  (a, b) = (vec3(0.0, 0.0, 0.5), vec3(0.0, 0.5, 0.0))
+  (c, d, e) = (vec3(0.0, 5.5, 0.0), vec3(0.0, 5.5, 1.5), vec3(0.0, 0.0, 1.5))
+  (far_c, far_d, far_e) = (vec3(5.0, 5.5, 0.0), vec3(6.5, 5.5, 1.5), vec3(1.0, 0.0, 1.5))
+  shape = Shape {
+    faces: [
+      [a, e, d, c, b],
+      [a, b, far_c, far_d, far_e],
+      [b, c, far_c],
+      [c, d, far_d, far_c],
+      [d, e, far_e, far_d],
+      [e, a, far_e],
+    ],
+  }
+
+  expect as_2x6(shape).is_empty()
+}
+
 test "a sheet with no thickness is no board" {
   face = board(1.5, 5.5, 96.0).faces[2]
   expect all_readings(Shape { faces: [face, face.reversed()] }).is_empty()

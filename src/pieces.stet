@@ -4,6 +4,7 @@ import ./inches
 import ./links { Linked }
 import ./lumber { Stock }
 import ./measure { Reading }
+import ./sawing
 import ./surface { Damage }
 
 // All that's needed to saw a board, so boards are identical when their pieces are equal.
@@ -15,7 +16,11 @@ pub data Piece {
 
 pub type Finding = piece(Piece) | unrecognized(Reason)
 
-pub type Reason = damaged(Damage) | not_a_board | no_lumber(thickness: Size, width: Size)
+pub type Reason =
+  | damaged(Damage)
+  | not_a_board
+  | no_lumber(thickness: Size, width: Size)
+  | lost_in_rounding
 
 pub Reason is Shown {
   fn text(self) -> Text {
@@ -24,6 +29,7 @@ pub Reason is Shown {
       :not_a_board => "not a plain board with one straight cut at each end"
       :no_lumber(thickness, width) =>
         "no lumber in the list is {inches.format(thickness)} x {inches.format(width)}"
+      :lost_in_rounding => "sawing to the nearest 1/16\" and 0.1° wouldn't give this shape"
     }
   }
 }
@@ -45,14 +51,19 @@ fn identify(linked: Linked, solid: Size, list: [Stock]) -> Finding {
   candidates = readings.filter_map(reading => piece_for(reading, list))
   match candidates.min_by(piece => (-piece.length, piece.stock, piece.cuts.rank())) {
     some(piece) => :piece(piece)
-    none => :unrecognized(why_unmatched(readings))
+    none => :unrecognized(why_unmatched(readings, list))
   }
 }
 
 fn piece_for(reading: Reading, list: [Stock]) -> Piece? {
-  stock = try lumber.find(list, reading.thickness, reading.width)
-  if is_slice(reading.length, list[stock].thickness) { return none }
+  stock = try stock_for(reading, list)
+  if not sawing.gives(reading.drawn, list[stock], reading.length, reading.cuts) { return none }
   Piece { stock, length: reading.length, cuts: reading.cuts.standard() }
+}
+
+fn stock_for(reading: Reading, list: [Stock]) -> Size? {
+  stock = try lumber.find(list, reading.thickness, reading.width)
+  if is_slice(reading.length, list[stock].thickness) { none } else { stock }
 }
 
 // A steel plate under a post has the post's cross section, but nobody should saw it.
@@ -60,7 +71,9 @@ fn is_slice(length: Size, thickness: Size) -> Bool {
   length == 0 or length + lumber.slack < thickness
 }
 
-fn why_unmatched(readings: [Reading]) -> Reason {
+fn why_unmatched(readings: [Reading], list: [Stock]) -> Reason {
+  if readings.any(reading => stock_for(reading, list) is not none) { return :lost_in_rounding }
+
   lengthwise =
     readings.filter(each => 0 < each.thickness <= each.width <= each.length + lumber.slack)
   longest =

@@ -1,0 +1,82 @@
+// Tries a line of the cut list before anybody saws it.
+//
+// A line is rounded, and its lumber may be a little off the drawn size. Neither matters for an
+// ordinary cut. But a steep cut magnifies both, until its corners are far from the design's.
+import vectors { vec3 }
+import ./cuts { Cuts, End }
+import ./drafting { Slope }
+import ./lumber { Stock }
+import ./model { Point }
+import ./precision { tolerance }
+
+// How far a sawn corner may be from the design's: just under 1/8", where no round dimension falls.
+const max_miss = 0.1247
+
+// How far inside the lumber's edge two sawn cuts may meet: just under 1/32".
+const max_crossing = 0.031
+
+// A board's shape in inches, measured from the middle of the box around it.
+pub data Block { thickness: F64, width: F64, left: Tip, right: Tip }
+
+// One end of a block. Its reach is how far out it is along the center line.
+pub data Tip { reach: F64, slope: Slope }
+
+// Returns true if this lumber, sawn to this length in 64ths with these cuts, has the drawn shape.
+pub fn gives(drawn: Block, stock: Stock, length: Size, cuts: Cuts) -> Bool {
+  sawn = saw(stock, length, cuts)
+  (wanted, got) = (drawn.corners(), sawn.corners())
+  for at, corner in got {
+    if not ((corner - wanted[at]).length() <= max_miss) { return false }
+  }
+
+  sawn.ends_stay_apart(max_crossing)
+}
+
+fn saw(stock: Stock, length: Size, cuts: Cuts) -> Block {
+  Block {
+    thickness: inches(stock.thickness),
+    width: inches(stock.width),
+    left: saw_end(stock, length, cuts.left),
+    right: saw_end(stock, length, cuts.right),
+  }
+}
+
+// The long point is half the length from the middle.
+fn saw_end(stock: Stock, length: Size, end: End) -> Tip {
+  slope = drafting.sawn(F64(end.miter) / 10.0, F64(end.bevel) / 10.0)
+  overhang = overhang_of(slope, inches(stock.thickness), inches(stock.width))
+  Tip { reach: inches(length) / 2.0 - overhang, slope }
+}
+
+fn inches(size: Size) -> F64 { F64(size) / 64.0 }
+
+// How far a slope's long point is past its middle, and its short point behind it.
+fn overhang_of(slope: Slope, thickness: F64, width: F64) -> F64 {
+  (slope.back.abs() * width + slope.top.abs() * thickness) / 2.0
+}
+
+// Where each end meets each of the four long edges.
+fn Block.corners(self) -> List<Point> {
+  var corners = List<Point>()
+  for y in [-@width / 2.0, @width / 2.0] {
+    for z in [-@thickness / 2.0, @thickness / 2.0] {
+      corners.extend([vec3(-@left.reach_at(y, z), y, z), vec3(@right.reach_at(y, z), y, z)])
+    }
+  }
+
+  corners
+}
+
+fn Tip.reach_at(self, y: F64, z: F64) -> F64 { @reach + @slope.back * y + @slope.top * z }
+
+// Returns true if there's wood between the ends, except within `margin` of a long edge.
+pub fn Block.ends_stay_apart(self, margin: F64) -> Bool {
+  center_line = @left.reach + @right.reach
+  taper = Slope {
+    back: @left.slope.back + @right.slope.back,
+    top: @left.slope.top + @right.slope.top,
+  }
+
+  shortest_edge = center_line - overhang_of(taper, @thickness, @width)
+  center_line > tolerance and shortest_edge >= -margin * taper.back.hypot(taper.top)
+}

@@ -1,0 +1,174 @@
+// These tests saw what the printed line says, and lay the result on the design. They use nothing
+// from this module, so they would notice a mistake in its check.
+import random
+import extra/space
+import ./cut_list
+import ./drafting { Shape, board, geometry_of, slab }
+import ./links
+import ./pieces
+import ./printout { Line, Settings }
+import ./report
+
+const yard: List<(Text, F64, F64)> = [
+  ("2x6", 1.5, 5.5),
+  ("4x4", 3.5, 3.5),
+  ("6x6", 5.5, 5.5),
+  ("2x2", 1.5, 1.5),
+  ("2x4", 1.5, 3.5),
+  ("2x12", 1.5, 11.25),
+  ("5/4x6", 1.0, 5.5),
+]
+
+fn printed_for(design: Shape) -> Text {
+  rows = yard.map(((name, thickness, width)) => "{name},{thickness},{width}\n")
+  stocks = lumber.parse("name,thickness,width\n{rows.join("")}")
+  placed = design.rotated(vec3(1.0, 2.0, 3.0), 77.0).moved(vec3(100.0, -200.0, 50.0))
+  findings = pieces.identify_all(links.check(geometry_of([placed])), stocks)
+  report.cut_list(cut_list.build(findings), stocks)
+}
+
+fn line_for(design: Shape) -> Line? { printout.lines_of(printed_for(design)).first() }
+
+fn sizes_of(line: Line) -> (F64, F64) {
+  (_, thickness, width) = yard.first_where(row => row.0 == line.lumber) else panic("it's in stock")
+  (thickness, width)
+}
+
+// How far behind its long point a cut is, at each of these (y, z) places in the lumber's section.
+fn setbacks(settings: Settings, section: [(F64, F64)]) -> List<F64> {
+  blade = Shape { faces: [[vec3(1.0, 0.0, 0.0)]] }
+  tilted = blade.rotated(vec3(0.0, 1.0, 0.0), settings.bevel)
+  normal = tilted.rotated(vec3(0.0, 0.0, 1.0), -settings.miter).faces[0][0]
+  reaches = section.map(((y, z)) => -(normal.y * y + normal.z * z) / normal.x)
+  reaches.map(reach => largest(reaches) - reach)
+}
+
+fn largest(values: [F64]) -> F64 { values.max_by(value => value) else panic("there are some") }
+
+// Saws lumber that's been shaved by `inset` all round, and returns the two ends of each long edge.
+fn long_edges(line: Line, inset: F64 = 0.0) -> List<(Point, Point)> {
+  (thickness, width) = sizes_of(line)
+  box = [(-1.0, -1.0), (1.0, -1.0), (1.0, 1.0), (-1.0, 1.0)]
+  outside = box.map(((y, z)) => (y * width / 2.0, z * thickness / 2.0))
+  section =
+    outside + box.map(((y, z)) => (y * (width / 2.0 - inset), z * (thickness / 2.0 - inset)))
+  (left, right) = (setbacks(line.left, section), setbacks(line.right, section))
+  List.filled_by(4, i => {
+    (y, z) = section[4 + i]
+    (vec3(left[4 + i] - line.length / 2.0, y, z), vec3(line.length / 2.0 - right[4 + i], y, z))
+  })
+}
+
+fn cuts_cross(line: Line) -> Bool {
+  long_edges(line, inset: 1.0 / 32.0).any(((left, right)) => left.x > right.x)
+}
+
+// The distance to the worst corner, when the design is laid on the sawn piece in the best way.
+fn miss(design: Shape, line: Line) -> F64 {
+  sawn = long_edges(line).flat_map(((left, right)) => [left, right])
+  normals =
+    design.faces.filter_map(face => (face[1] - face[0]).cross(face[2] - face[0]).normalize())
+  directions = normals.flat_map(normal => [normal, -normal])
+  corners = design.faces[0] + design.faces[1]
+  var best = F64.infinity()
+  for z in directions {
+    for back in directions.filter(back => back.dot(z).abs() < 0.1) {
+      x = back.cross(z).normalize_or_zero()
+      turned = corners.map(p => vec3(p.dot(x), p.dot(z.cross(x)), p.dot(z)))
+      center = space.Bounds.from_points(turned).center()
+      laid = turned.map(corner => corner - center)
+      best = min(best, max(farthest(laid, sawn), farthest(sawn, laid)))
+    }
+  }
+
+  best
+}
+
+fn farthest(these: [Point], those: [Point]) -> F64 {
+  largest(these.map(this => -largest(those.map(that => -(this - that).length()))))
+}
+
+// A board of some lumber from the yard, with settings up to `steepest`. Its shortest edge is given.
+fn random_board(
+  edit rng: random.Rng,
+  steepest: F64,
+  shortest_edge: F64,
+  off_size: F64 = 0.0,
+) -> Shape {
+  (_, thickness, width) = yard[rng.below(yard.size)]
+  (t, w) = (thickness + spread(edit rng, off_size), width + spread(edit rng, off_size))
+  (left, right) = (random_slope(edit rng, steepest), random_slope(edit rng, steepest))
+  taper = (left.back + right.back).abs() * w + (left.top + right.top).abs() * t
+  board(t, w, shortest_edge + taper / 2.0, left, right)
+}
+
+fn spread(edit rng: random.Rng, limit: F64) -> F64 { (rng.float() * 2.0 - 1.0) * limit }
+
+fn random_slope(edit rng: random.Rng, steepest: F64) -> Slope {
+  miter = if rng.below(3) == 0 { 0.0 } else { spread(edit rng, steepest) }
+  bevel = if rng.below(3) == 0 { 0.0 } else { spread(edit rng, steepest) }
+  drafting.sawn(miter, bevel)
+}
+
+test "boards, posts and short blocks that a saw can cut are listed, and come out right" (
+  seed: u32,
+) {
+  var rng = random.new(u64(seed))
+  for (steepest, allowed) in [(45.0, 1.0 / 16.0), (60.0, 1.0 / 8.0)] {
+    for longest in [3.0, 240.0] {
+      design = random_board(edit rng, steepest, 5.5 + rng.float() * longest)
+      line = line_for(design) else panic("it's a plain board")
+      expect miss(design, line) <= allowed and not cuts_cross(line)
+    }
+  }
+}
+
+test "a steep cut, a wedge or a sliver comes out right if it's listed" (seed: u32) {
+  var rng = random.new(u64(seed))
+  for steepest in [30.0, 75.0, 89.9] {
+    for shortest_edge in [0.0, rng.float() * 0.1, rng.float() * 40.0] {
+      design = random_board(edit rng, steepest, shortest_edge, off_size: F64(rng.below(2)) / 32.0)
+      if line_for(design) is some(line) {
+        expect miss(design, line) <= 1.0 / 8.0 and not cuts_cross(line)
+      }
+    }
+  }
+}
+
+// This obtuse wedge of 2x4 is also a longer wedge of 2x2, on a side that's a hair out of square.
+test "a wedge may be read along one of its cuts" {
+  design = board(1.5, 3.5, 0.958, Slope { back: -1.3125 }, Slope { back: 0.7653, top: -0.0003 })
+  line = line_for(design) else panic("it's listed")
+  expect line.lumber == "2x2" and miss(design, line) <= 1.0 / 8.0
+}
+
+fn right_triangle(length: F64, width: F64) -> Shape {
+  slab([(0.0, 0.0), (length, 0.0), (0.0, width)], 1.5)
+}
+
+test "a right triangle comes out right if it's listed, and is listed up to a 70° miter" {
+  width = each(1.5, 3.5, 5.5, 11.25)
+  for inches in 6..=192 {
+    design = right_triangle(F64(inches), width)
+    match line_for(design) {
+      some(line) => expect miss(design, line) <= 1.0 / 8.0 and not cuts_cross(line)
+      none => expect F64(inches) > width * 2.75
+    }
+  }
+}
+
+// This was listed as 48 5/16" with miters of 6.5° and 83.5°, which cross inside the board.
+test "a 48\" by 5 1/2\" triangle is too steep to list" {
+  expect printed_for(right_triangle(48.0, 5.5)).lines()[1]
+    == "  solid 1: sawing to the nearest 1/16\" and 0.1° wouldn't give this shape"
+}
+
+test "a steep cut is listed if a setting gives it" {
+  line = line_for(right_triangle(36.0, 5.5)) else panic("it's listed")
+  expect (line.length, line.left, line.right) == (36.0, Settings {}, Settings { miter: 81.3 })
+}
+
+test "a slanted sheet isn't listed as two cuts with nothing between them" {
+  sheet = board(1.5, 5.5, 0.02, Slope { back: 1.0 }, Slope { back: -1.0 })
+  expect line_for(sheet) is none
+}
