@@ -103,6 +103,10 @@ fn read_as(planes: [Plane], corners: [Point], top: Plane, back: Plane) -> Readin
   // Ends that meet inside the board have cut off one of its long edges, and maybe a long point.
   if not drawn.ends_stay_apart(tolerance) { return none }
 
+  // A surface that stays on these planes wraps the block a whole number of times. A paper-thin
+  // sleeve wraps it none, and two boards in one place wrap it twice.
+  if (volume_within(planes, middle) / drawn.volume()).round() != 1.0 { return none }
+
   Reading {
     thickness: nearest(thickness.size() * 64.0),
     width: nearest(width.size() * 64.0),
@@ -110,6 +114,13 @@ fn read_as(planes: [Plane], corners: [Point], top: Plane, back: Plane) -> Readin
     cuts: Cuts { left: saw_settings(left, axes), right: saw_settings(right, axes) },
     drawn,
   }
+}
+
+// Adds up the pyramids from `apex` to each plane's faces, whichever way those are wound.
+fn volume_within(planes: [Plane], apex: Point) -> F64 {
+  var volume = 0.0
+  for plane in planes { volume += plane.face.area.dot(plane.anchor() - apex) / 3.0 }
+  volume.abs()
 }
 
 fn span_of(corners: [Point], direction: Point) -> Span {

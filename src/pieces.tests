@@ -41,15 +41,26 @@ test "a post that's drawn a little off square is the same piece either way" {
   expect finding_for(mitered) == finding_for(beveled)
 }
 
-test "a board with a hole through it is sound, but it's no plain board" {
+// Makes one solid of a 96" 2x6 and another slab, whose caps become loops of its bottom and top.
+fn finding_with_loops(outline: [(F64, F64)]) -> Finding {
   outside = slab([(0.0, 0.0), (96.0, 0.0), (96.0, 5.5), (0.0, 5.5)], 1.5)
-  hole = slab([(10.0, 2.0), (10.0, 3.0), (11.0, 3.0), (11.0, 2.0)], 1.5)
-  var geometry = geometry_of([Shape { faces: outside.faces + hole.faces }])
-
-  // The hole's two caps become inner loops of the bottom and the top.
+  var geometry = geometry_of([Shape { faces: outside.faces + slab(outline, 1.5).faces }])
   geometry.faces = [[0, 6], [1, 7], [2], [3], [4], [5], [8], [9], [10], [11]]
   geometry.solids[0].truncate(10)
-  expect identify_all(links.check(geometry), yard()) == [:unrecognized(:not_a_board)]
+  identify_all(links.check(geometry), yard())[0]
+}
+
+test "a board with a hole through it is sound, but it's no plain board" {
+  expect finding_with_loops([(10.0, 2.0), (10.0, 3.0), (11.0, 3.0), (11.0, 2.0)])
+    == :unrecognized(:not_a_board)
+}
+
+// Each of these is one shell, and all of its faces lie on a board's six planes.
+test "nor is a paper-thin sleeve, or two boards that share their wide faces" {
+  expect finding_with_loops([(0.002, 0.002), (0.002, 5.498), (95.998, 5.498), (95.998, 0.002)])
+    == :unrecognized(:not_a_board)
+  expect finding_with_loops([(0.0001, 0.0), (96.0001, 0.0), (96.0001, 5.5), (0.0001, 5.5)])
+    == :unrecognized(:not_a_board)
 }
 
 test "two boards that were joined into one solid aren't taken for one board" {

@@ -69,6 +69,8 @@ fn Block.corners(self) -> List<Point> {
 
 fn Tip.reach_at(self, y: F64, z: F64) -> F64 { @reach + @slope.back * y + @slope.top * z }
 
+pub fn Block.volume(self) -> F64 { @thickness * @width * (@left.reach + @right.reach) }
+
 // Returns true if there's wood between the ends, except within `margin` of a long edge.
 pub fn Block.ends_stay_apart(self, margin: F64) -> Bool {
   center_line = @left.reach + @right.reach
