@@ -26,6 +26,16 @@ pub fn build(findings: [Finding]) -> CutList {
   // Identical pieces are never split between two groups.
   claim every group in result.groups { groups_of(result.groups, group.piece) == 1 }
 
+  // Two boards share a group just if one can be turned to match the other.
+  claim every a, first in findings {
+    every b, second in findings {
+      if first is :piece(one) and second is :piece(other) {
+        result.groups.any(group => group.solids.has(a) and group.solids.has(b))
+          == pieces.is_same_board(one, other)
+      }
+    }
+  }
+
   var groups = List<Group>(), unrecognized = List<Unrecognized>(), positions = Map<Piece, Size>()
   for solid, finding in findings {
     invariant every other: Int {

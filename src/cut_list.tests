@@ -1,7 +1,7 @@
 import ./cuts { Cuts, End }
 
 fn piece(stock: Size, length: Size, miter: cuts.Angle = 0) -> Piece {
-  Piece { stock, length, cuts: Cuts { right: End { miter } } }
+  Piece(stock, length, Cuts { right: End { miter } })
 }
 
 test "groups are ordered by lumber, then longest first, and then by their cuts" {

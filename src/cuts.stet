@@ -69,7 +69,7 @@ spec fn reverses_into(a: Cuts, b: Cuts, x: Int, y: Int, z: Int) -> Bool {
     and b.right.bevel == z * right.bevel
 }
 
-spec fn can_turn_into(a: Cuts, b: Cuts) -> Bool {
+pub spec fn can_turn_into(a: Cuts, b: Cuts) -> Bool {
   reverses_into(a, b, 1, 1, 1)
     or reverses_into(a, b, 1, -1, -1)
     or reverses_into(a, b, -1, 1, -1)

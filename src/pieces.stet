@@ -1,5 +1,5 @@
 // Decides what each solid is: a piece of lumber from the list, or something else.
-import ./cuts { Cuts }
+import ./cuts { Cuts, can_turn_into }
 import ./inches
 import ./links { Linked }
 import ./lumber { Stock }
@@ -8,11 +8,25 @@ import ./sawing
 import ./surface { Damage }
 
 // All that's needed to saw a board, so boards are identical when their pieces are equal.
-pub data Piece {
-  stock: Size,   // This is a position in the lumber list.
-  length: Size,  // This is in 64ths of an inch.
-  cuts: Cuts,
+pub type Piece {
+  pub readonly stock: Size,   // This is a position in the lumber list.
+  pub readonly length: Size,  // This is in 64ths of an inch.
+  pub readonly cuts: Cuts,
 }
+  // No piece remembers which way its board was lying.
+  claim @cuts == @cuts.standard()
+
+pub fn Piece.new(stock: Size, length: Size, cuts: Cuts) -> Piece {
+  claim result.stock == stock and result.length == length and can_turn_into(cuts, result.cuts)
+
+  Piece { stock, length, cuts: cuts.standard() }
+}
+
+pub spec fn is_same_board(a: Piece, b: Piece) -> Bool {
+  a.stock == b.stock and a.length == b.length and can_turn_into(a.cuts, b.cuts)
+}
+
+pub proof fn equal_just_if_same_board(a: Piece, b: Piece) { claim (a == b) == is_same_board(a, b) }
 
 pub type Finding = piece(Piece) | unrecognized(Reason)
 
@@ -37,6 +51,7 @@ pub Reason is Shown {
 // Returns one finding for each solid, in the model's order.
 pub fn identify_all(linked: Linked, list: [Stock]) -> List<Finding> {
   claim result.size == linked.geometry.solids.size
+  claim every solid, finding in result { finding == identify(linked, solid, list) }
 
   List.filled_by(linked.geometry.solids.size, solid => identify(linked, solid, list))
 }
@@ -44,6 +59,23 @@ pub fn identify_all(linked: Linked, list: [Stock]) -> List<Finding> {
 // The longest reading that matches the list wins. A square post has a reading for each side that it
 // could lie on, and the rank of the cuts picks the same one however the post was turned.
 fn identify(linked: Linked, solid: Size, list: [Stock]) -> Finding {
+  // A piece always comes from a sound, single surface, and from a reading of it that saws true.
+  claim if result is :piece(piece) {
+    surface.shell_count(linked, solid) == 1
+      and any reading in measure.readings_of(surface.faces_of(linked, solid)) {
+        is_sawn_from(piece, reading, list)
+      }
+  }
+
+  // If such a surface has any reading that gives a piece, it's listed, and no reading is longer.
+  claim if surface.faces_of(linked, solid) returns sound {
+    every reading in measure.readings_of(sound) {
+      if surface.shell_count(linked, solid) == 1 and piece_for(reading, list) is some(option) {
+        result is :piece(piece) and piece.length >= option.length
+      }
+    }
+  }
+
   faces = surface.faces_of(linked, solid) catch damage { return :unrecognized(:damaged(damage)) }
   if surface.shell_count(linked, solid) != 1 { return :unrecognized(:not_a_board) }
 
@@ -55,10 +87,19 @@ fn identify(linked: Linked, solid: Size, list: [Stock]) -> Finding {
   }
 }
 
+spec fn is_sawn_from(piece: Piece, reading: Reading, list: [Stock]) -> Bool {
+  lumber.find(list, reading.thickness, reading.width) == piece.stock
+    and piece.length == reading.length
+    and can_turn_into(reading.cuts, piece.cuts)
+    and sawing.gives(reading.drawn, list[piece.stock], reading.length, reading.cuts)
+}
+
 fn piece_for(reading: Reading, list: [Stock]) -> Piece? {
+  claim if result is some(piece) { is_sawn_from(piece, reading, list) }
+
   stock = try stock_for(reading, list)
   if not sawing.gives(reading.drawn, list[stock], reading.length, reading.cuts) { return none }
-  Piece { stock, length: reading.length, cuts: reading.cuts.standard() }
+  Piece(stock, reading.length, reading.cuts)
 }
 
 fn stock_for(reading: Reading, list: [Stock]) -> Size? {
