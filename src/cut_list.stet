@@ -5,7 +5,16 @@ pub data Group { piece: Piece, solids: List<Size> }
 
 pub data Unrecognized { solid: Size, reason: Reason }
 
-pub data CutList { groups: List<Group>, unrecognized: List<Unrecognized> }
+pub type CutList { pub readonly groups: List<Group>, pub readonly unrecognized: List<Unrecognized> }
+  // The solids are numbered without a gap, and each is listed once.
+  claim every solid: Int {
+    times_grouped(@groups, solid) + times_unrecognized(@unrecognized, solid)
+      == if 0 <= solid < solids_in(@groups, @unrecognized) { 1 } else { 0 }
+  }
+
+pub spec fn solids_in(groups: [Group], unrecognized: [Unrecognized]) -> Int {
+  groups.sum(group => group.solids.size) + unrecognized.size
+}
 
 pub fn CutList.piece_count(self) -> Int { @groups.sum(group => group.solids.size) }
 
@@ -13,6 +22,7 @@ pub fn CutList.piece_count(self) -> Int { @groups.sum(group => group.solids.size
 // their order doesn't depend on where the boards are in the model.
 pub fn build(findings: [Finding]) -> CutList {
   // Every solid appears exactly once.
+  claim solids_in(result.groups, result.unrecognized) == findings.size
   claim every solid in 0..findings.size {
     times_grouped(result.groups, solid) + times_unrecognized(result.unrecognized, solid) == 1
   }
@@ -43,6 +53,7 @@ pub fn build(findings: [Finding]) -> CutList {
         == if 0 <= other < solid { 1 } else { 0 }
     }
 
+    invariant solids_in(groups, unrecognized) == solid
     invariant every group in groups { is_true_group(group, findings) }
     invariant every piece, at in positions { at < groups.size and groups[at].piece == piece }
     invariant every piece: Piece {
@@ -62,6 +73,27 @@ pub fn build(findings: [Finding]) -> CutList {
 
   groups.sort_by(group => (group.piece.stock, -group.piece.length, group.piece.cuts.rank()))
   CutList { groups, unrecognized }
+}
+
+// No solid is in two groups, or in a group and among the unrecognized shapes.
+pub proof fn places_are_distinct(list: CutList) {
+  claim every i, group in list.groups {
+    every solid in group.solids {
+      every j, other in list.groups { i == j or not other.solids.has(solid) }
+    }
+  } by {
+    prove times_grouped(list.groups, solid) <= 1
+    prove times_grouped(list.groups.without(i), solid) == 0
+    prove i == j or list.groups.without(i)[if j < i { j } else { j - 1 }] == other
+  }
+
+  claim every shape in list.unrecognized {
+    shape.solid < solids_in(list.groups, list.unrecognized)
+      and every group in list.groups { not group.solids.has(shape.solid) }
+  } by {
+    prove times_unrecognized(list.unrecognized, shape.solid) >= 1
+    prove times_grouped(list.groups, shape.solid) == 0
+  }
 }
 
 spec fn times_grouped(groups: [Group], solid: Int) -> Int {

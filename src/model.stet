@@ -53,11 +53,21 @@ pub FormatError is Shown {
 // ## Reading
 
 pub fn decode(bytes: [u8]) -> Model {
+  // The labels are the file's last bytes, and there's one for each solid.
+  claim if succeeds {
+    result.labels.size == result.geometry.solids.size and ends_with_labels(bytes, result.labels)
+  }
+
   var input = cursor.new(bytes.strip_prefix(magic) else fail FormatError.not_a_model)
   read_model(edit input) catch cursor.Error(_) { fail FormatError.cut_short }
 }
 
 fn read_model(edit input: cursor.Cursor) -> Model {
+  claim if succeeds {
+    result.labels.size == result.geometry.solids.size
+      and ends_with_labels(old input.rest, result.labels)
+  }
+
   found = input.le32()
   if found != version { fail FormatError.unknown_version(found) }
 
@@ -71,7 +81,14 @@ fn read_model(edit input: cursor.Cursor) -> Model {
   }
 
   var labels = List<Text>()
+  spec fields = input.rest
+  prove is_suffix(fields, old input.rest)
   for index in 0..solids.size {
+    invariant labels.size == index
+      and index * 8 <= fields.size
+      and input.rest == fields[index * 8..]
+    invariant every done in 0..index { is_label_at(fields, done * 8, labels[done]) }
+
     labels.push(parse_label(input.bytes(label_bytes)) else fail FormatError.bad_label(index))
   }
 
@@ -113,6 +130,8 @@ fn read_step(edit input: cursor.Cursor) -> Step {
 fn read_steps(edit input: cursor.Cursor) -> List<Step> { read_list(edit input, read_step) }
 
 fn parse_label(field: [u8]) -> Text? {
+  claim if field.size == 8 and result is some(label) { is_label_at(field, 0, label) }
+
   size = field.find_or_end(0)
   if field[..size].any(byte => byte is not '!'..='~') { return none }
   if field[size..].any(byte => byte != 0) { return none }
@@ -167,14 +186,33 @@ pub fn with_labels(file: [u8], labels: [Text]) -> List<u8> {
   // Only the labels, at the end of the file, can change.
   spec geometry_size = file.size - labels.size * 8
   claim result.size == file.size and result[..geometry_size] == file[..geometry_size]
+  claim ends_with_labels(result, labels)
 
   var out = copy file[..file.size - labels.size * label_bytes]
   for at, label in labels {
     invariant out.size == geometry_size + at * 8 and out[..geometry_size] == file[..geometry_size]
+    invariant every done in 0..at { is_label_at(out, geometry_size + done * 8, labels[done]) }
 
     out.extend(label)
     out.grow_by(label_bytes - label.size, 0)
   }
 
   out
+}
+
+// The file ends with eight bytes for each label, in order.
+pub spec fn ends_with_labels(file: [u8], labels: [Text]) -> Bool {
+  every solid, label in labels {
+    is_label_at(file, file.size - (labels.size - solid) * 8, label)
+  }
+}
+
+spec fn is_label_at(file: [u8], at: Int, label: Str) -> Bool {
+  0 <= at <= file.size - 8 and label.size <= 8 and every i in 0..8 {
+    file[at + i] == if i < label.size { label.bytes[i] } else { 0 }
+  }
+}
+
+spec fn is_suffix(rest: [u8], whole: [u8]) -> Bool {
+  rest.size <= whole.size and rest == whole[whole.size - rest.size..]
 }

@@ -68,3 +68,11 @@ test "a new label replaces all of the old one" {
   expect with_labels(with_label("ABCDEFGH"), ["Z"]) == with_label("Z\0\0\0\0\0\0\0")
   expect with_labels(with_label("ABCDEFGH"), [""]) == tiny_file()
 }
+
+test "a label is read back from the solid that it was written to" (numbers: List<u32>) {
+  labels: List<Text> =
+    numbers.map(number => if number == 0 { "" } else { "{number % 100_000_000}" })
+  geometry = Geometry { ..tiny_geometry(), solids: numbers.map(_ => List<Link>()) }
+  labeled = decode(with_labels(encode(geometry), labels))
+  expect labeled.labels == labels and labeled.geometry == geometry
+}
