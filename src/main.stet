@@ -2,7 +2,7 @@
 import cli
 import io
 import system
-import ./cut_list { CutList }
+import ./cut_list { CutList, solids_in }
 import ./drafting
 import ./labels
 import ./links
@@ -33,6 +33,20 @@ type Failure = damaged_solids(Text) | bad_input(Text) | write_failed(Text)
 fn cut(model_path: Path, lumber_path: Path, is_dry_run: Bool) {
   claim if is_dry_run { io.update never called }
   claim never uses files except [files.read, io.update]
+  claim before io.update(path, _, _, _) { path == model_path }
+  claim never uses Stdout except [print]
+  claim print.calls.size <= 1 and if succeeds { print called }
+
+  // What's printed is the list for the model that was read, and its labels were saved first.
+  claim before print(text) {
+    any io.read(path, _) returned contents {
+      path == model_path and any list_cuts(measured, yard) returned made {
+        measured == contents
+          and text == report.cut_list(made, yard)
+          and (is_dry_run or save_labels(model_path, measured, made) returned _)
+      }
+    }
+  }
 
   stocks = read_lumber(lumber_path)
   bytes = io.read(model_path) catch e { fail Failure.bad_input("{e}") }
@@ -51,20 +65,46 @@ fn cut(model_path: Path, lumber_path: Path, is_dry_run: Bool) {
 }
 
 fn list_cuts(bytes: [u8], stocks: [Stock]) -> CutList {
+  // The list has as many solids as the file does.
+  claim if succeeds {
+    solids_in(result.groups, result.unrecognized) == solid_count(bytes)
+  }
+
   linked = links.check(model.decode(bytes).geometry)
   cut_list.build(pieces.identify_all(linked, stocks))
+}
+
+spec fn solid_count(file: [u8]) -> Int {
+  if model.decode(file) returns decoded { decoded.geometry.solids.size } else { -1 }
 }
 
 // If the designer saved the model after it was read, these labels may be wrong for it, and writing
 // them would undo that work. Another run that wrote the very same labels does no harm.
 fn save_labels(path: Path, measured: [u8], list: CutList) {
-  labeled = model.with_labels(measured, labels.for_solids(list))
+  // There's a label for each solid in the file, so they fill its label fields exactly.
+  proved require solids_in(list.groups, list.unrecognized) == solid_count(measured)
+  claim if succeeds {
+    any io.update(saved, _, _, _) returned _ { saved == path }
+  }
+
   io.update(path, current => {
+    claim if succeeds { current is some(file) and is_relabeled(file, result, list) }
+
+    labeled = model.with_labels(measured, labels.for_solids(list))
     if current != measured and current != labeled[..] { fail io.error(path, :changed) }
     labeled
   }) catch e {
     fail Failure.write_failed("the labels couldn't be saved: {e}")
   }
+}
+
+// Only the labels differ, and they're now the list's.
+spec fn is_relabeled(before: [u8], after: [u8], list: CutList) -> Bool {
+  geometry_size = before.size - 8 * solids_in(list.groups, list.unrecognized)
+  0 <= geometry_size
+    and after.size == before.size
+    and after[..geometry_size] == before[..geometry_size]
+    and model.ends_with_labels(after, labels.for_solids(list))
 }
 
 fn show(path: Path) {
@@ -90,6 +130,8 @@ fn read_lumber(path: Path) -> List<Stock> {
 }
 
 fn print(text: Str) {
+  claim if succeeds { io.printed() == text.bytes }
+
   io.with_stdout(add => add(text)) catch e {
     fail Failure.write_failed("the output is incomplete: {e}")
   }
