@@ -6,6 +6,7 @@ import server/scenarios {
   CommandResult, check_all_or_nothing, check_concurrent, read_file_bytes, run_command, write_file,
 }
 import ./drafting { Shape, board, geometry_of, sawn }
+import ./printout
 
 const yard = "name,thickness,width\n2x4,1.5,3.5\n2x6,1 1/2,5 1/2\n"
 
@@ -212,4 +213,71 @@ test "a changed byte never loses a solid, hangs or panics" (position: u16, byte:
   })
 
   if solids is some(listed) { expect listed.sorted() == [0, 1, 2, 3, 4] }
+}
+
+// ## Any deck, against a plain tally of what went into it
+
+table Part     | lumber: Str | length: F64 {
+  stud         | "2x4"       | 96.0
+  joist        | "2x6"       | 96.0
+  mitered      | "2x6"       | 62.75
+  left_handed  | "2x4"       | 31.3125
+  right_handed | "2x4"       | 31.3125
+  footing      | ""          | 0.0
+  open_box     | ""          | 0.0
+}
+
+fn Part.shape(self) -> Shape {
+  match self {
+    :stud => board(1.5, 3.5, 96.0)
+    :joist => board(1.5, 5.5, 96.0)
+    :mitered => board(1.5, 5.5, 60.0, right: sawn(45.0, 0.0))
+    :left_handed => board(1.5, 3.5, 30.0, right: sawn(30.0, 20.0))
+    :right_handed => board(1.5, 3.5, 30.0, right: sawn(-30.0, 20.0))
+    :footing => board(8.0, 16.0, 16.0)
+    :open_box => Shape { faces: board(1.5, 3.5, 96.0).faces[1..] }
+  }
+}
+
+// A few parts of one kind in a row, so that the list has ranges.
+data Batch { part: Part, count: BatchSize, degrees: u16 }
+type BatchSize = Int where 1 <= it <= 3
+type Batches = List<Batch> where it.size <= 12
+
+test "each solid is on one line, and the file has that line's label" (batches: Batches)
+    with scenarios {
+  parts = batches.flat_map(batch => List.filled(batch.count, batch.part))
+  unlabeled = model_of(batches.flat_map(batch => List.filled_by(batch.count, i => {
+    batch.part.shape().rotated(vec3(1.0, F64(i), 3.0), F64(batch.degrees))
+  })))
+
+  with_tool(() => {
+    write_file("deck", unlabeled)
+    ran = run_command("cut deck yard")
+    expect ran.exit_code == if parts.has(:open_box) { 1 } else { 0 }
+
+    lines = printout.lines_of(ran.stdout)
+    var fields: List<Text> = List.filled(parts.size, "\0".repeat(8))
+    for line in lines {
+      part = parts[line.solids[0] - 1]
+      expect line.solids == numbers_where(parts, other => other == part)
+      expect (line.quantity, line.lumber, line.length)
+        == (line.solids.size, part.lumber, part.length)
+      for number in line.solids { fields[number - 1] = line.label.pad_end(8, '\0') }
+    }
+
+    boards = parts.filter(part => not part.lumber.is_empty())
+    expect lines.flat_map(line => line.solids).sorted()
+      == numbers_where(parts, part => boards.has(part))
+    expect printout.unrecognized_of(ran.stdout).map(shape => shape.0)
+      == numbers_where(parts, part => not boards.has(part))
+    expect Set.of(lines.map(line => line.label)).size == lines.size
+    expect printout.totals_of(ran.stdout)
+      == [parts.size, boards.size, Set.of(boards).size, parts.size - boards.size]
+    expect saved_deck() == concat([unlabeled[..unlabeled.size - 8 * parts.size], fields.join("")])
+  })
+}
+
+fn numbers_where(parts: [Part], is_wanted: fn(Part) -> Bool) -> List<Int> {
+  List.filled_by(parts.size, i => i + 1).filter(number => is_wanted(parts[number - 1]))
 }

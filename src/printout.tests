@@ -19,6 +19,21 @@ pub fn lines_of(printed: Str) -> List<Line> {
   printed.cut_text("\n\n").0.lines()[1..].map(text => read_line(text))
 }
 
+// Each unrecognized solid's number, and the reason that's given for it.
+pub fn unrecognized_of(printed: Str) -> List<(Int, Text)> {
+  section = printed.cut_text("Unrecognized shapes\n").1 else return []
+  section.cut_text("\n\n").0.lines().map(text => {
+    (number, reason) = text.trim_prefix("  solid ").cut_text(": ")
+    (read_number(number), copy reason else panic("it has a reason"))
+  })
+}
+
+// The numbers on the last line: solids, pieces, groups and unrecognized shapes.
+pub fn totals_of(printed: Str) -> List<Int> {
+  last = printed.lines().last() else panic("it has totals")
+  last.words().filter_map(word => word.replace(",", "").to_int())
+}
+
 fn read_line(text: Str) -> Line {
   cells = text.split_text("  ").map(cell => cell.trim()).filter(cell => not cell.is_empty())
   [label, quantity, lumber, length, left, right, solids] = cells else panic("it has seven columns")

@@ -27,6 +27,19 @@ pub fn cut_list(list: CutList, stocks: [Stock]) -> Text {
 }
 
 fn group_table(groups: [Group], stocks: [Stock]) -> Text {
+  unicode.format_table(group_rows(groups, stocks), [:left, :right])
+}
+
+fn group_rows(groups: [Group], stocks: [Stock]) -> List<List<Text>> {
+  // Under the heading, each group has one row, with its label, its count and its solids.
+  claim result.size == groups.size + 1
+  claim every index, group in groups {
+    result[index + 1] is [label, quantity, _, _, _, _, solids]
+      and label == labels.for_group(index)
+      and quantity == "{group.solids.size}"
+      and solids == number_ranges(group.solids)
+  }
+
   var rows = List<List<Text>>()
   rows.push(["Label", "Qty", "Lumber", "Length", "Left end", "Right end", "Solids"])
   for index, group in groups {
@@ -41,7 +54,7 @@ fn group_table(groups: [Group], stocks: [Stock]) -> Text {
     ])
   }
 
-  unicode.format_table(rows, [:left, :right])
+  rows
 }
 
 fn describe_end(end: End) -> Text {
@@ -64,14 +77,32 @@ fn degrees(angle: Angle) -> Text {
 
 // Shortens each run of solids, as in "1-8, 12".
 fn number_ranges(solids: [Size]) -> Text {
-  var ranges = List<Text>(), start = 0
+  ranges = runs_of(solids)
+    .map(((first, last)) => if first == last { "{first + 1}" } else { "{first + 1}-{last + 1}" })
+  ranges.join(", ")
+}
+
+// Returns the first and last solid of each run.
+fn runs_of(solids: [Size]) -> List<(Size, Size)> {
+  // The runs cover the solids, and nothing else.
+  claim covered_by(result) == solids
+
+  var runs = List<(Size, Size)>(), start = 0
   for at, solid in solids {
+    invariant 0 <= start <= at and covered_by(runs) == solids[..start]
+    invariant at < solids.size or start == at
+    invariant every i in start..min(at + 1, solids.size) { solids[i] == solids[start] + i - start }
+
     if solids.get(at + 1) == solid + 1 { continue }
-    ranges.push(if start == at { "{solid + 1}" } else { "{solids[start] + 1}-{solid + 1}" })
+    runs.push((solids[start], solid))
     start = at + 1
   }
 
-  ranges.join(", ")
+  runs
+}
+
+spec fn covered_by(runs: [(Size, Size)]) -> [Int] {
+  runs.flat_map(((first, last)) => range_list(first, last + 1))
 }
 
 fn totals(list: CutList) -> Text {
