@@ -61,7 +61,8 @@ pub fn identify_all(linked: Linked, list: [Stock]) -> List<Finding> {
 fn identify(linked: Linked, solid: Size, list: [Stock]) -> Finding {
   // A piece always comes from a sound, single surface, and from a reading of it that saws true.
   claim if result is :piece(piece) {
-    surface.shell_count(linked, solid) == 1
+    surface.is_closed(linked.geometry, linked.geometry.solids[solid])
+      and surface.shell_count(linked, solid) == 1
       and any reading in measure.readings_of(surface.faces_of(linked, solid)) {
         is_sawn_from(piece, reading, list)
       }

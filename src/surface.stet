@@ -31,6 +31,8 @@ pub Damage is Shown {
 }
 
 pub fn faces_of(linked: Linked, solid: Size) -> List<Face> {
+  claim if succeeds { is_closed(linked.geometry, linked.geometry.solids[solid]) }
+
   geometry = linked.geometry
   face_links = geometry.solids[solid]
   if face_links.is_empty() { fail Damage.no_faces }
@@ -38,6 +40,34 @@ pub fn faces_of(linked: Linked, solid: Size) -> List<Face> {
   faces = face_links.map(face => trace_face(geometry, face))
   check_closed(geometry, face_links)
   faces
+}
+
+// What FORMAT.md asks of a solid's links.
+pub spec fn is_closed(geometry: Geometry, face_links: [Link]) -> Bool {
+  face_links.size > 0
+    and (every face in face_links { has_rings(geometry, face) })
+    and are_paired(steps_of(geometry, face_links))
+}
+
+spec fn has_rings(geometry: Geometry, face: Link) -> Bool {
+  geometry.faces[face].size > 0
+    and every index in geometry.faces[face] { is_ring(geometry, geometry.loops[index]) }
+}
+
+spec fn is_ring(geometry: Geometry, steps: [Step]) -> Bool {
+  steps.size >= 3 and every i, step in steps {
+    next = steps[(i + 1) % steps.size]
+    (edge, next_edge) = (geometry.edges[step.edge], geometry.edges[next.edge])
+    (if step.is_backward { edge.start } else { edge.end })
+      == if next.is_backward { next_edge.end } else { next_edge.start }
+  }
+}
+
+spec fn are_paired(steps: [Step]) -> Bool {
+  every step in steps {
+    steps.count_of(Step { edge: step.edge, is_backward: false }) == 1
+      and steps.count_of(Step { edge: step.edge, is_backward: true }) == 1
+  }
 }
 
 // Counts a solid's separate surfaces. Two faces are on the same one if they share an edge.
@@ -74,6 +104,8 @@ pub fn Face.lies_on(self, anchor: Point, normal: Point) -> Bool {
 }
 
 fn trace_face(geometry: Geometry, index: Link) -> Face {
+  claim if succeeds { has_rings(geometry, index) }
+
   if geometry.faces[index].is_empty() { fail Damage.empty_face(index) }
 
   var face = Face { corners: [], area: Point.zero() }
@@ -91,6 +123,8 @@ fn trace_face(geometry: Geometry, index: Link) -> Face {
 }
 
 fn trace_loop(geometry: Geometry, index: Link) -> List<Point> {
+  claim succeeds == is_ring(geometry, geometry.loops[index])
+
   walked = geometry.loops[index].map(step => ends_of(geometry, step))
   if walked.size < 3 { fail Damage.open_loop(index) }
   for i, (_, to) in walked {
@@ -117,15 +151,37 @@ fn area_of(ring: [Point]) -> Point {
 
 // A surface has no gaps if each of its edges is walked once forward and once backward.
 fn check_closed(geometry: Geometry, face_links: [Link]) {
+  claim succeeds == are_paired(steps_of(geometry, face_links))
+
   var walks = Map<Step, Int>()
-  for step in steps_of(geometry, face_links) { walks.increment(step) }
+  steps = steps_of(geometry, face_links)
+  for at, step in steps {
+    invariant every other: Step { (walks.get(other) else 0) == steps[..at].count_of(other) }
+
+    invariant every _, times in walks { times >= 1 }
+
+    walks.increment(step)
+  }
+
   for step, times in walks {
     if times != 1 or not walks.has(Step { ..step, is_backward: not step.is_backward }) {
       fail Damage.unpaired_edge(step.edge)
     }
   }
+
+  prove every step in steps { walks.has(step) }
+  prove every step in steps {
+    walks.get(step) == 1 and walks.get(Step { ..step, is_backward: not step.is_backward }) == 1
+  }
 }
 
 fn steps_of(geometry: Geometry, face_links: [Link]) -> List<Step> {
+  // It leaves out no loop of these faces.
+  claim every face in face_links {
+    every index in geometry.faces[face] {
+      every step in geometry.loops[index] { result.has(step) }
+    }
+  }
+
   face_links.flat_map(face => geometry.faces[face]).flat_map(index => geometry.loops[index])
 }
