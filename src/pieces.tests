@@ -151,6 +151,25 @@ test "nor does it change a tie, a cube, a wedge or a warped board" (motion: Moti
   }
 }
 
+// Some of these are listed and some are too steep, and they have to stay on their side of that
+// line.
+test "nor does it change what becomes of a short block or a long taper" (
+  section: Section,
+  sixteenths: u16,
+  motion: Motion,
+) {
+  (thickness, width) = [(1.5, 5.5), (3.5, 3.5), (1.5, 3.53125), (1.5, 9.25)][section]
+  length = 1.0 + F64(sixteenths % 1600) / 16.0
+  for shape in [
+    slab([(0.0, 0.0), (length, 0.0), (0.0, width)], thickness),
+    slab([(0.0, 0.0), (length, 0.0), (length / 2.0, width)], thickness),
+    slab([(0.0, 0.0), (length + 2.0, 0.0), (2.0, width), (0.0, width)], thickness),
+    board(thickness, width, 1.0 + length / 16.0, right: sawn(0.0, 15.0)),
+  ] {
+    expect finding_for(motion.apply(shape)) == finding_for(shape)
+  }
+}
+
 test "coordinates that went through single precision still give the same piece" (degrees: u16) {
   shape = board(1.5, 5.5, 96.0, sawn(22.5, 0.0), sawn(45.0, 30.0))
   placed = shape.rotated(vec3(1.0, 2.0, 3.0), F64(degrees)).moved(vec3(100.0, 200.0, 50.0))
@@ -181,15 +200,15 @@ fn directions() -> List<Point> {
 
 fn exact(size: F64) -> Int { (size * 1024.0).to_int() else panic("it's a small board") }
 
-// These 625 boards include each one's mirror images.
+// Each 625 boards include each one's mirror images. A short one can be read in several directions.
 test "two boards are the same piece just if a rotation lays one on the other" {
-  thickness = each(1.5, 3.5)
+  (thickness, length) = (each(1.5, 3.5), each(24.0, 3.75))
   leans = [-0.5, -0.25, 0.0, 0.25, 0.5]
   slopes = leans.flat_map(back => leans.map(top => Slope { back, top }))
   var piece_of = Map<List<(Int, Int, Int)>, Piece>()
   for left in slopes {
     for right in slopes {
-      shape = board(thickness, 3.5, 24.0, left, right)
+      shape = board(thickness, 3.5, length, left, right)
       :piece(piece) = finding_for(shape) else panic("it's in the list")
       expect piece_of.get_or_insert(fingerprint(shape), piece) == piece
     }

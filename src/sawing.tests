@@ -123,6 +123,13 @@ test "boards, posts and short blocks that a saw can cut are listed, and come out
   }
 }
 
+test "so are boards that are drawn up to 1/32\" off size, with angles up to 40°" (seed: u32) {
+  var rng = random.new(u64(seed))
+  design = random_board(edit rng, 40.0, 5.6 + rng.float() * 240.0, off_size: 1.0 / 32.0)
+  line = line_for(design) else panic("it's a plain board")
+  expect miss(design, line) <= 1.0 / 8.0
+}
+
 test "a steep cut, a wedge or a sliver comes out right if it's listed" (seed: u32) {
   var rng = random.new(u64(seed))
   for steepest in [30.0, 75.0, 89.9] {

@@ -28,6 +28,16 @@ expect_text out '66 solids: 2 pieces in 2 groups, 64 unrecognized'
 expect_exit 0 "$PROGRAM" show deck.model
 expect_text out '66  A'
 
+# Labeling a model through a link keeps the link, and the model's permissions.
+expect_exit 0 "$PROGRAM" sample private.model
+chmod 640 private.model
+ln -s private.model link.model
+expect_exit 0 "$PROGRAM" cut link.model lumber.csv
+cmp private.model deck.model
+ls -l link.model private.model > listing
+expect_text listing 'link.model -> private.model'
+expect_text listing '-rw-r-----'
+
 head -c 1000 deck.model > short.model
 expect_exit 2 "$PROGRAM" cut short.model lumber.csv
 expect_text err 'cut short'
