@@ -56,6 +56,8 @@ pub fn build(findings: [Finding]) -> CutList {
     invariant solids_in(groups, unrecognized) == solid
     invariant every group in groups { is_true_group(group, findings) }
     invariant every piece, at in positions { at < groups.size and groups[at].piece == piece }
+
+    // A piece has a position just if it has a group, which is why it never gets a second one.
     invariant every piece: Piece {
       groups_of(groups, piece) == if positions.has(piece) { 1 } else { 0 }
     }
@@ -82,7 +84,6 @@ pub proof fn places_are_distinct(list: CutList) {
       every j, other in list.groups { i == j or not other.solids.has(solid) }
     }
   } by {
-    prove times_grouped(list.groups, solid) <= 1
     prove times_grouped(list.groups.without(i), solid) == 0
     prove i == j or list.groups.without(i)[if j < i { j } else { j - 1 }] == other
   }
@@ -92,7 +93,6 @@ pub proof fn places_are_distinct(list: CutList) {
       and every group in list.groups { not group.solids.has(shape.solid) }
   } by {
     prove times_unrecognized(list.unrecognized, shape.solid) >= 1
-    prove times_grouped(list.groups, shape.solid) == 0
   }
 }
 

@@ -20,13 +20,12 @@ pub fn for_solids(list: CutList) -> List<Text> {
   proof cut_list.places_are_distinct(list)
   var labels: List<Text> = List.filled(list.piece_count() + list.unrecognized.size, "")
   for index, group in list.groups {
+    // No solid is in two groups, so a later group never overwrites an earlier one's labels.
     invariant every done in 0..index {
       every solid in list.groups[done].solids {
         solid < labels.size and labels[solid] == for_group(done)
       }
     }
-
-    invariant every shape in list.unrecognized { labels[shape.solid] == "" }
 
     label = for_group(index)
     spec before = labels

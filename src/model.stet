@@ -191,7 +191,6 @@ pub fn with_labels(file: [u8], labels: [Text]) -> List<u8> {
   var out = copy file[..file.size - labels.size * label_bytes]
   for at, label in labels {
     invariant out.size == geometry_size + at * 8 and out[..geometry_size] == file[..geometry_size]
-    invariant every done in 0..at { is_label_at(out, geometry_size + done * 8, labels[done]) }
 
     out.extend(label)
     out.grow_by(label_bytes - label.size, 0)

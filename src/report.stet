@@ -90,7 +90,6 @@ fn runs_of(solids: [Size]) -> List<(Size, Size)> {
   var runs = List<(Size, Size)>(), start = 0
   for at, solid in solids {
     invariant 0 <= start <= at and covered_by(runs) == solids[..start]
-    invariant at < solids.size or start == at
     invariant every i in start..min(at + 1, solids.size) { solids[i] == solids[start] + i - start }
 
     if solids.get(at + 1) == solid + 1 { continue }
