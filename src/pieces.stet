@@ -98,6 +98,13 @@ spec fn is_sawn_from(piece: Piece, reading: Reading, list: [Stock]) -> Bool {
 fn piece_for(reading: Reading, list: [Stock]) -> Piece? {
   claim if result is some(piece) { is_sawn_from(piece, reading, list) }
 
+  // Only a slice, or a reading that doesn't saw true, is refused once its lumber is found.
+  claim if lumber.find(list, reading.thickness, reading.width) is some(at) {
+    (result is not none)
+      == (reading.length >= max(1, list[at].thickness - 2)
+        and sawing.gives(reading.drawn, list[at], reading.length, reading.cuts))
+  }
+
   stock = try stock_for(reading, list)
   if not sawing.gives(reading.drawn, list[stock], reading.length, reading.cuts) { return none }
   Piece(stock, reading.length, reading.cuts)
