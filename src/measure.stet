@@ -124,10 +124,11 @@ fn volume_within(planes: [Plane], apex: Point) -> F64 {
 }
 
 fn span_of(corners: [Point], direction: Point) -> Span {
-  var span = Span { direction, low: corners[0], high: corners[0] }
+  var span = Span { direction, low: corners[0], high: corners[0] }, least = 0.0, most = 0.0
   for corner in corners {
-    if (corner - span.low).dot(direction) < 0.0 { span.low = corner }
-    if (corner - span.high).dot(direction) > 0.0 { span.high = corner }
+    height = (corner - corners[0]).dot(direction)
+    if height < least { (span.low, least) = (corner, height) }
+    if height > most { (span.high, most) = (corner, height) }
   }
 
   span
