@@ -65,3 +65,20 @@ test "shells that share only a corner are still separate" {
   expect geometry.points.size == 8 + 15
   expect [0, 1].map(solid => shell_count(links.check(geometry), solid)) == [1, 2]
 }
+
+test "a face whose loops are in two planes is bent, even if their areas cancel" {
+  var geometry = geometry_of([stud()])
+  geometry.faces = [[0], [1], [2, 4], [3], [5]]
+  geometry.solids[0].truncate(5)
+  expect verdict(geometry) == "face 3 isn't flat"
+}
+
+test "a wavy end is bent, whichever corner its loop starts at" {
+  section = [(0.0, 0.0), (2.0, 0.0), (4.0, 0.0), (4.0, 1.5), (2.0, 1.5), (0.0, 1.5)]
+  waves = [0.0, 0.002, -0.002, 0.0, 0.002, -0.002]
+  near = List.filled_by(6, i => vec3(waves[i], section[i].0, section[i].1))
+  var shape = drafting.prism(near, section.map(((y, z)) => vec3(96.0, y, z)))
+  start = each(0..6)
+  shape.faces[0] = shape.faces[0][start..] + shape.faces[0][..start]
+  expect verdict(geometry_of([shape])) == "face 1 isn't flat"
+}
