@@ -1,3 +1,4 @@
+import random
 import vectors { vec3 }
 import ./drafting { Shape, board, geometry_of }
 import ./links
@@ -81,4 +82,47 @@ test "a wavy end is bent, whichever corner its loop starts at" {
   start = each(0..6)
   shape.faces[0] = shape.faces[0][start..] + shape.faces[0][..start]
   expect verdict(geometry_of([shape])) == "face 1 isn't flat"
+}
+
+// ## Flatness, for any face
+
+// Each ring is a loop of one face.
+fn is_bent(rings: [List<Point>]) -> Bool {
+  var geometry = geometry_of([Shape { faces: rings }.rotated(vec3(1.0, 2.0, 3.0), 77.0)])
+  geometry.faces = [geometry.solids[0]]
+  geometry.solids = [[0]]
+  verdict(geometry) == "face 1 isn't flat"
+}
+
+// This is exact for whole numbers.
+fn holds_a_volume(corners: [Point]) -> Bool {
+  spokes = corners.map(corner => corner - corners[0])
+  spokes.any(a => spokes.any(b => spokes.any(c => a.cross(b).dot(c) != 0.0)))
+}
+
+// On so small a grid, rings often cross themselves or have no area.
+test "a face on a grid of inches is bent just if its corners hold a volume" (seed: u32) {
+  var rng = random.new(u64(seed))
+  for size in 3..7 {
+    ring = List.filled_by(size, _ => vec3(F64(rng.below(3)), F64(rng.below(3)), F64(rng.below(2))))
+    offset = vec3(F64(rng.below(2)), 0.0, F64(rng.below(2)))
+    opposite = ring.reversed().map(corner => corner + offset)
+    expect is_bent([ring]) == holds_a_volume(ring)
+    expect is_bent([ring, opposite]) == holds_a_volume(ring + opposite)
+  }
+}
+
+test "it never matters where a loop starts, or which way it runs" (seed: u32) {
+  var rng = random.new(u64(seed))
+  size = 4 + rng.below(5)
+  ring = List.filled_by(size, i => {
+    angle = (360.0 * F64(i) / F64(size)).to_radians()
+    vec3(9.0 * angle.cos(), 3.0 * angle.sin(), rng.float() * 0.008)
+  })
+
+  for start in 0..size {
+    restarted = ring[start..] + ring[..start]
+    expect is_bent([restarted]) == is_bent([ring])
+    expect is_bent([restarted.reversed()]) == is_bent([ring])
+  }
 }
