@@ -94,13 +94,36 @@ pub fn center_of(linked: Linked, solid: Size) -> Point? {
   space.Bounds.from_points(steps.map(step => geometry.points[ends_of(geometry, step).0])).center()
 }
 
+pub fn Face.normal(self) -> Point? { normal_to(@area) }
+
 // Returns none for a sliver, which is too thin to face any particular way.
-pub fn Face.normal(self) -> Point? {
-  if @area.length() < tolerance * tolerance { none } else { @area.normalize() }
+fn normal_to(area: Point) -> Point? {
+  if area.length() < tolerance * tolerance { none } else { area.normalize() }
 }
 
 pub fn Face.lies_on(self, anchor: Point, normal: Point) -> Bool {
   @corners.all(corner => (corner - anchor).dot(normal).abs() <= tolerance)
+}
+
+// Returns true if the highest corner is within the tolerance of the lowest.
+pub fn Face.is_flat(self) -> Bool {
+  // Corners that are all in a line have no normal of either kind.
+  normal = @normal() else normal_through(@corners) else return true
+  var lowest = 0.0, highest = 0.0
+  for corner in @corners {
+    height = (corner - @corners[0]).dot(normal)
+    (lowest, highest) = (min(lowest, height), max(highest, height))
+  }
+
+  highest - lowest <= tolerance
+}
+
+// Takes three corners that are far apart. A wide face has no area if its loops cancel each other.
+fn normal_through(corners: [Point]) -> Point? {
+  spokes = corners.map(corner => corner - corners[0])
+  longest = try spokes.max_by(spoke => spoke.length())
+  areas = spokes.map(spoke => longest.cross(spoke) / 2.0)
+  normal_to(try areas.max_by(area => area.length()))
 }
 
 fn trace_face(geometry: Geometry, index: Link) -> Face {
@@ -115,10 +138,7 @@ fn trace_face(geometry: Geometry, index: Link) -> Face {
     face.corners.extend(ring)
   }
 
-  if face.normal() is some(normal) and not face.lies_on(face.corners[0], normal) {
-    fail Damage.bent_face(index)
-  }
-
+  if not face.is_flat() { fail Damage.bent_face(index) }
   face
 }
 
