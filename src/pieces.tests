@@ -1,6 +1,6 @@
 import vectors { vec3 }
 import ./cuts { End }
-import ./drafting { Shape, Slope, board, geometry_of, sawn, slab }
+import ./drafting { Shape, Slope, board, geometry_of, prism, sawn, slab }
 import ./links
 import ./model { Point }
 
@@ -174,6 +174,59 @@ test "coordinates that went through single precision still give the same piece" 
   shape = board(1.5, 5.5, 96.0, sawn(22.5, 0.0), sawn(45.0, 30.0))
   placed = shape.rotated(vec3(1.0, 2.0, 3.0), F64(degrees)).moved(vec3(100.0, 200.0, 50.0))
   expect finding_for(placed.map_corners(corner => corner.to_f32().to_f64())) == finding_for(shape)
+}
+
+// ## Splitting sides into faces
+
+// Splits a board's sides by a seam at each of `around`, where its long edges are at 0, 1, 2 and 3,
+// and by one at each of `along`, where its ends are at 0 and 1.
+fn with_seams(shape: Shape, around: [F64], along: [F64]) -> Shape {
+  (near, far) = (shape.faces[0].reversed(), shape.faces[1])
+  places = (around + [0.0, 1.0, 2.0, 3.0]).sorted_by(place => place)
+  rings = (along + [0.0, 1.0])
+    .sorted_by(share => share)
+    .map(share => places.map(place => point_on(near, place).mix(point_on(far, place), share)))
+
+  var faces: List<List<Point>> = [rings[0].reversed(), rings[rings.size - 1]]
+  for i in 1..rings.size { faces.extend(prism(rings[i - 1], rings[i]).faces[2..]) }
+  Shape { faces }
+}
+
+fn point_on(outline: [Point], place: F64) -> Point {
+  side = place.floor().to_int() else panic("it's from 0 to 4")
+  outline[side].mix(outline[(side + 1) % 4], place - place.floor())
+}
+
+fn in_triangles(shape: Shape) -> Shape {
+  var faces = List<List<Point>>()
+  for face in shape.faces {
+    for i in 2..face.size { faces.push([face[0], face[i - 1], face[i]]) }
+  }
+
+  Shape { faces }
+}
+
+fn even_shares(count: Size) -> List<F64> { List.filled_by(count - 1, i => F64(i + 1) / F64(count)) }
+
+// Some programs export no more digits than these.
+fn to_thousandths(shape: Shape) -> Shape {
+  shape.map_corners(corner => corner.map(inches => (inches * 1000.0).round() / 1000.0))
+}
+
+test "a stud with seams beside its edges is still listed" {
+  expect summary(with_seams(board(1.5, 3.5, 36.0), [1.002, 1.998], [])) == "2x4 36\""
+}
+
+test "splitting a wedge into triangles doesn't change its angles" {
+  shape = in_triangles(board(1.5, 5.5, 3.546, sawn(15.0, 0.0), sawn(0.0, -75.0)))
+  :piece(piece) = finding_for(shape) else panic("it's a 2x6")
+  expect piece.cuts == Cuts { left: End { miter: 150 }, right: End { bevel: -750 } }
+}
+
+test "a deck board with a seam at each joist is listed at any angle" {
+  shape = with_seams(board(1.5, 5.5, 192.0), [], even_shares(12))
+  placed = shape.rotated(vec3(1.0, 2.0, 3.0), each(0.0, 30.0, 45.0, 77.0))
+  expect summary(to_thousandths(placed)) == "2x6 192\""
 }
 
 // ## A model of "the same board", which knows only corners
