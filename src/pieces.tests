@@ -1,3 +1,4 @@
+import random
 import vectors { vec3 }
 import ./cuts { End }
 import ./drafting { Shape, Slope, board, geometry_of, prism, sawn, slab }
@@ -227,6 +228,47 @@ test "a deck board with a seam at each joist is listed at any angle" {
   shape = with_seams(board(1.5, 5.5, 192.0), [], even_shares(12))
   placed = shape.rotated(vec3(1.0, 2.0, 3.0), each(0.0, 30.0, 45.0, 77.0))
   expect summary(to_thousandths(placed)) == "2x6 192\""
+}
+
+// Shares of a side, from 0 to 1. Those near its edges leave strips that may be a hair wide.
+fn random_shares(edit rng: random.Rng) -> List<F64> {
+  gaps = List.filled_by(2, _ => F64(10).pow(-2.0 - 3.0 * rng.float()))
+  [gaps[0], 0.1 + 0.8 * rng.float(), 1.0 - gaps[1]].filter(_ => rng.below(3) > 0)
+}
+
+test "however a board's sides are split, it's the same piece" (
+  section: Section,
+  extra: u8,
+  left: Setting,
+  right: Setting,
+  seed: u32,
+) {
+  var rng = random.new(u64(seed))
+  (thickness, width) = [(1.5, 3.5), (1.5, 5.5), (1.5, 9.25), (3.5, 3.5)][section]
+  whole = board(thickness, width, 22.0 + F64(extra), left.slope(), right.slope())
+  var around = List<F64>()
+  for side in 0..4 {
+    around.extend(random_shares(edit rng).map(share => F64(side) + share))
+  }
+
+  var split = with_seams(whole, around, random_shares(edit rng))
+  rng.shuffle(edit split.faces)
+
+  expect finding_for(whole) is :piece(_)
+  expect finding_for(split) == finding_for(whole)
+  expect finding_for(in_triangles(split)) == finding_for(whole)
+}
+
+type Slices = Int where 1 <= it <= 100
+
+// So few digits can put a tenth of a degree on an end, so the angles aren't compared.
+test "a board in many slices keeps its lumber and length when it's rotated and rounded" (
+  slices: Slices,
+  motion: Motion,
+) {
+  split = with_seams(board(1.5, 5.5, 192.0), [], even_shares(slices))
+  placed = to_thousandths(motion.apply(split))
+  for shape in [placed, in_triangles(placed)] { expect summary(shape) == "2x6 192\"" }
 }
 
 // ## A model of "the same board", which knows only corners
