@@ -12,6 +12,10 @@ import ./surface { Face }
 // Four sides and two ends.
 const max_planes = 6
 
+// A plane reaches several times as far in each round, so a flat side needs few. The limit keeps a
+// curved one from taking a round for each of its faces.
+const max_rounds = 12
+
 // Sizes are in 64ths of an inch. The length is from long point to long point, to the nearest 16th.
 pub data Reading {
   thickness: Size,
@@ -36,10 +40,11 @@ data Span { direction: Point, low: Point, high: Point }
 pub fn readings_of(faces: [Face]) -> List<Reading> {
   corners = faces.flat_map(face => face.corners)
   planes = outward_planes(faces, corners) else return []
+  volume = volume_within(faces)
   var readings = List<Reading>()
   for top in planes {
     for back in planes {
-      if read_as(planes, corners, top, back) is some(reading) { readings.push(reading) }
+      if read_as(planes, corners, volume, top, back) is some(reading) { readings.push(reading) }
     }
   }
 
@@ -48,13 +53,15 @@ pub fn readings_of(faces: [Face]) -> List<Reading> {
 
 // Returns the solid's planes, facing outward, or none if it has a hollow or too many for a board.
 fn outward_planes(faces: [Face], corners: [Point]) -> List<Plane>? {
-  var planes = try join_coplanar(faces)
-  for edit plane in planes {
-    normal = try plane.face.normal()  // The joined faces give a truer one than the first did.
-    heights = corners.map(corner => (corner - plane.anchor()).dot(normal))
+  var planes = List<Plane>()
+  joined = try join_coplanar(faces)
+  for face in take joined {
+    if not face.is_flat() { return none }
+    normal = try face.normal()
+    heights = corners.map(corner => (corner - face.corners[0]).dot(normal))
     is_outward = heights.all(height => height <= tolerance)
     if not is_outward and heights.any(height => height < -tolerance) { return none }
-    plane.normal = if is_outward { normal } else { -normal }
+    planes.push(Plane { face, normal: if is_outward { normal } else { -normal } })
   }
 
   planes
@@ -62,22 +69,53 @@ fn outward_planes(faces: [Face], corners: [Point]) -> List<Plane>? {
 
 // A design may split one side into many faces, such as triangles. The largest face of a side goes
 // first, since it gives the truest plane. Areas are rounded so that noise doesn't break their ties.
-fn join_coplanar(faces: [Face]) -> List<Plane>? {
-  var planes = List<Plane>()
-  for face in faces.sorted_by(face => -rounded(face.area.length() * 64.0)) {
-    if planes.find_where(plane => face.lies_on(plane.anchor(), plane.normal)) is some(at) {
-      planes[at].face.corners.extend(face.corners)
-      planes[at].face.area += face.area
-    } else {
-      if planes.size == max_planes { return none }
-      planes.push(Plane { face, normal: try face.normal() })
-    }
+fn join_coplanar(faces: [Face]) -> List<Face>? {
+  var sides = List<List<Size>>(), sides_at = List.filled(faces.size, 0)
+  positions: List<Size> = List.filled_by(faces.size, at => at)
+  for first in positions.sorted_by(at => -rounded(faces[at].area.length() * 64.0)) {
+    if sides_at[first] > 0 { continue }
+    if sides.size == max_planes { return none }
+    side = try coplanar_with(faces, first)
+    for at in side { sides_at[at] += 1 }
+    sides.push(side)
   }
 
-  planes
+  // A sliver along an edge lies on two planes, and would tilt the one that it isn't part of.
+  for edit side in sides { side.retain(at => sides_at[at] == 1) }
+  sides.retain(side => not side.is_empty())
+  sides.map(side => as_one(faces, side))
 }
 
-fn read_as(planes: [Plane], corners: [Point], top: Plane, back: Plane) -> Reading? {
+// Returns the positions of the faces that are in one plane with the first. A small face's plane is
+// only true nearby, so each round fits it to the faces found so far, and then it reaches farther.
+fn coplanar_with(faces: [Face], first: Size) -> List<Size>? {
+  var found: List<Size> = [first], is_found = List.filled_by(faces.size, at => at == first)
+  for _ in 0..max_rounds {
+    (patch, count) = (as_one(faces, found), found.size)
+    (middle, normal) = (patch.middle(), try patch.normal())
+    for at, face in faces {
+      if is_found[at] or not face.lies_on(middle, normal) { continue }
+      is_found[at] = true
+      found.push(at)
+    }
+
+    if found.size == count { break }
+  }
+
+  found
+}
+
+fn as_one(faces: [Face], positions: [Size]) -> Face {
+  var joined = Face { corners: [], area: Point.zero() }
+  for at in positions {
+    joined.corners.extend(faces[at].corners)
+    joined.area += faces[at].area
+  }
+
+  joined
+}
+
+fn read_as(planes: [Plane], corners: [Point], volume: F64, top: Plane, back: Plane) -> Reading? {
   // This rules out planes that are parallel, and so meet in no line. `is_side` is the exact test.
   if top.normal.dot(back.normal).abs() > 0.5 { return none }
 
@@ -105,7 +143,7 @@ fn read_as(planes: [Plane], corners: [Point], top: Plane, back: Plane) -> Readin
 
   // A surface that stays on these planes wraps the block a whole number of times. A paper-thin
   // sleeve wraps it none, and two boards in one place wrap it twice.
-  if (volume_within(planes, middle) / drawn.volume()).round() != 1.0 { return none }
+  if (volume / drawn.volume()).round() != 1.0 { return none }
 
   Reading {
     thickness: nearest(thickness.size() * 64.0),
@@ -116,10 +154,13 @@ fn read_as(planes: [Plane], corners: [Point], top: Plane, back: Plane) -> Readin
   }
 }
 
-// Adds up the pyramids from `apex` to each plane's faces, whichever way those are wound.
-fn volume_within(planes: [Plane], apex: Point) -> F64 {
+// Adds up the pyramids from one corner to each face, whichever way those are wound.
+fn volume_within(faces: [Face]) -> F64 {
   var volume = 0.0
-  for plane in planes { volume += plane.face.area.dot(plane.anchor() - apex) / 3.0 }
+  for face in faces {
+    volume += face.area.dot(face.corners[0] - faces[0].corners[0]) / 3.0
+  }
+
   volume.abs()
 }
 

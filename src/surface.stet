@@ -101,6 +101,13 @@ fn normal_to(area: Point) -> Point? {
   if area.length() < tolerance * tolerance { none } else { area.normalize() }
 }
 
+// The average of the corners.
+pub fn Face.middle(self) -> Point {
+  var total = Point.zero()
+  for corner in @corners { total += corner - @corners[0] }
+  @corners[0] + total / F64(@corners.size)
+}
+
 pub fn Face.lies_on(self, anchor: Point, normal: Point) -> Bool {
   @corners.all(corner => (corner - anchor).dot(normal).abs() <= tolerance)
 }
