@@ -179,3 +179,8 @@ test "a slanted sheet isn't listed as two cuts with nothing between them" {
   sheet = board(1.5, 5.5, 0.02, Slope { back: 1.0 }, Slope { back: -1.0 })
   expect line_for(sheet) is none
 }
+
+// Each cut passes near the design's corners, but they'd meet 0.6" short of its tip.
+test "a 91\" wedge isn't listed with cuts that would take off its long point" {
+  expect line_for(slab([(0.0, 0.0), (14.0, 0.0), (-77.0, 3.5)], 1.5)) is none
+}
