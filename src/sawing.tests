@@ -63,6 +63,27 @@ fn cuts_cross(line: Line) -> Bool {
   long_edges(line, inset: 1.0 / 32.0).any(((left, right)) => left.x > right.x)
 }
 
+// Measures what's left after both cuts. From each long edge that's left, it searches across the
+// two faces beside it for the last of the wood.
+fn sawn_length(line: Line) -> F64 {
+  edges = long_edges(line)
+  var reaches = List<F64>()
+  for i, edge in edges {
+    if edge.0.x > edge.1.x { continue }
+    for neighbor in [edges[(i + 1) % 4], edges[(i + 3) % 4]] {
+      var wood = edge, beyond = neighbor
+      for _ in 0..40 {
+        between = (wood.0.mix(beyond.0, 0.5), wood.1.mix(beyond.1, 0.5))
+        if between.0.x <= between.1.x { wood = between } else { beyond = between }
+      }
+
+      reaches.extend([edge.0.x, edge.1.x, wood.0.x, wood.1.x])
+    }
+  }
+
+  largest(reaches) + largest(reaches.map(reach => -reach))
+}
+
 // The distance to the worst corner, when the design is laid on the sawn piece in the best way.
 fn miss(design: Shape, line: Line) -> F64 {
   sawn = long_edges(line).flat_map(((left, right)) => [left, right])
@@ -183,4 +204,22 @@ test "a slanted sheet isn't listed as two cuts with nothing between them" {
 // Each cut passes near the design's corners, but they'd meet 0.6" short of its tip.
 test "a 91\" wedge isn't listed with cuts that would take off its long point" {
   expect line_for(slab([(0.0, 0.0), (14.0, 0.0), (-77.0, 3.5)], 1.5)) is none
+}
+
+// Both ends lean the same way and meet in a tip, which is a long point.
+test "a wedge that's listed is as long as the design once both cuts are made" (seed: u32) {
+  var rng = random.new(u64(seed))
+  for _ in 0..10 {
+    (name, thickness, width) = yard[rng.below(yard.size)]
+    (lean, taper) = (1.0 + rng.float() * 25.0, 1.0 + rng.float() * 4.0)
+    (back, top) = [(1.0, 0.0), (0.0, 1.0), (1.0, spread(edit rng, 1.0))][rng.below(3)]
+    left = Slope { back: back * lean, top: top * lean }
+    right = Slope { back: -back * (lean + taper), top: -top * (lean + taper) }
+    across = back * width + top.abs() * thickness
+    line = line_for(board(thickness, width, taper * across / 2.0, left, right)) else continue
+
+    // As other lumber, it's been read in another direction, and has another length.
+    if line.lumber != name { continue }
+    expect (sawn_length(line) - (lean + taper) * across).abs() <= 1.0 / 8.0
+  }
 }
