@@ -9,7 +9,7 @@ import ./lumber { Stock }
 import ./model { Point }
 import ./precision { tolerance }
 
-// How far a sawn corner may be from the design's: just under 1/8", where no round dimension falls.
+// How far a sawn corner or length may be out: just under 1/8", where no round dimension falls.
 const max_miss = 0.1247
 
 // How far inside the lumber's edge two sawn cuts may meet: just under 1/32".
@@ -29,7 +29,8 @@ pub fn gives(drawn: Block, stock: Stock, length: Size, cuts: Cuts) -> Bool {
     if not ((corner - wanted[at]).length() <= max_miss) { return false }
   }
 
-  sawn.ends_stay_apart(max_crossing)
+  // Steep cuts that cross by only a hair can still take a good deal off a long point.
+  sawn.ends_stay_apart(max_crossing) and (sawn.length() - drawn.length()).abs() <= max_miss
 }
 
 fn saw(stock: Stock, length: Size, cuts: Cuts) -> Block {
@@ -68,6 +69,32 @@ fn Block.corners(self) -> List<Point> {
 }
 
 fn Tip.reach_at(self, y: F64, z: F64) -> F64 { @reach + @slope.back * y + @slope.top * z }
+
+// How much wood there is between the ends. It's negative where they've crossed.
+fn Block.wood_at(self, y: F64, z: F64) -> F64 { @left.reach_at(y, z) + @right.reach_at(y, z) }
+
+// From long point to long point. Each is on a long edge that's left, or where the two ends meet.
+fn Block.length(self) -> F64 {
+  (back, top) = (@width / 2.0, @thickness / 2.0)
+  section = [(-back, -top), (back, -top), (back, top), (-back, top)]
+  var outline = List<(F64, F64)>()
+  for i, (y, z) in section {
+    (next_y, next_z) = section[(i + 1) % 4]
+    (wood, next_wood) = (@wood_at(y, z), @wood_at(next_y, next_z))
+    if wood >= 0.0 { outline.push((y, z)) }
+    if (wood >= 0.0) != (next_wood >= 0.0) {
+      share = wood / (wood - next_wood)
+      outline.push((y + (next_y - y) * share, z + (next_z - z) * share))
+    }
+  }
+
+  @left.farthest_of(outline) + @right.farthest_of(outline)
+}
+
+fn Tip.farthest_of(self, outline: [(F64, F64)]) -> F64 {
+  reaches = outline.map(((y, z)) => @reach_at(y, z))
+  reaches.max_by(reach => reach) else panic("the ends stay apart, so some wood is left")
+}
 
 pub fn Block.volume(self) -> F64 { @thickness * @width * (@left.reach + @right.reach) }
 
