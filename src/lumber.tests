@@ -30,3 +30,8 @@ test "the closest lumber wins, and then the first" {
     == [none, 0, 0, 0, 1, 1, none]
   expect find(list, 99, 352) is none
 }
+
+test "lumber that's off in one size is closer than lumber that's as far off in both" {
+  list = parse("name,thickness,width\ndry,1.5,5.5\nwet,1.5,5 17/32\n")
+  expect find(list, 98, 354) == 1
+}

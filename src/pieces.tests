@@ -42,6 +42,12 @@ test "a post that's drawn a little off square is the same piece either way" {
   expect finding_for(mitered) == finding_for(beveled)
 }
 
+test "lumber of just the drawn size wins over an earlier line that's 1/32\" off" {
+  list = lumber.parse("name,thickness,width\ndry,3.5,3.5\nwet,3.5,3 17/32\n")
+  post = links.check(geometry_of([board(3.5, 3.53125, 96.0)]))
+  expect identify_all(post, list) == [:piece(Piece(1, 96 * 64, Cuts {}))]
+}
+
 // Makes one solid of a 96" 2x6 and another slab, whose caps become loops of its bottom and top.
 fn finding_with_loops(outline: [(F64, F64)]) -> Finding {
   outside = slab([(0.0, 0.0), (96.0, 0.0), (96.0, 5.5), (0.0, 5.5)], 1.5)
