@@ -74,6 +74,8 @@ pub fn find(list: [Stock], thickness: Size, width: Size) -> Size? {
     }
   }
 
+  claim if result is some(at) { not has_closer(list, list[at], thickness, width) }
+
   at = try list.find_min_by(stock => misfit(stock, thickness, width))
   if misfit(list[at], thickness, width) <= slack { at } else { none }
 }
@@ -84,4 +86,14 @@ fn misfit(stock: Stock, thickness: Size, width: Size) -> Int {
 
 spec fn is_within_a_32nd(stock: Stock, thickness: Int, width: Int) -> Bool {
   -2 <= stock.thickness - thickness <= 2 and -2 <= stock.width - width <= 2
+}
+
+// Some lumber is nearer than the chosen one to a cross section, whichever way up that was measured:
+// it's nearer in one size, and no farther in the other.
+pub spec fn has_closer(list: [Stock], chosen: Stock, a: Int, b: Int) -> Bool {
+  any stock in list {
+    thickness_gain = (chosen.thickness - min(a, b)).abs() - (stock.thickness - min(a, b)).abs()
+    width_gain = (chosen.width - max(a, b)).abs() - (stock.width - max(a, b)).abs()
+    thickness_gain >= 0 and width_gain >= 0 and thickness_gain + width_gain > 0
+  }
 }

@@ -90,6 +90,7 @@ fn identify(linked: Linked, solid: Size, list: [Stock]) -> Finding {
 
 spec fn is_sawn_from(piece: Piece, reading: Reading, list: [Stock]) -> Bool {
   lumber.find(list, reading.thickness, reading.width) == piece.stock
+    and not lumber.has_closer(list, list[piece.stock], reading.thickness, reading.width)
     and piece.length == reading.length
     and can_turn_into(reading.cuts, piece.cuts)
     and sawing.gives(reading.drawn, list[piece.stock], reading.length, reading.cuts)
