@@ -61,8 +61,24 @@ fn read_size(reader: csv.Reader, column: Str) -> Size {
   inches.parse(read_cell(reader, column)) else fail ListError.bad_line(reader.line, :bad_size)
 }
 
+// Matches a board as it lies on the saw. On its edge it's still the same lumber, which fits that
+// way up only if it's square, or nearly so.
+pub fn find_as_laid(list: [Stock], height: Size, depth: Size) -> Size? {
+  claim match find(list, min(height, depth), max(height, depth)) {
+    some(at) if is_within_a_32nd(list[at], height, depth) => result == at
+    else => result is none
+  }
+
+  claim if result is some(at) {
+    at < list.size and not has_closer(list, list[at], height, depth)
+  }
+
+  at = try find(list, min(height, depth), max(height, depth))
+  if misfit(list[at], height, depth) <= slack { at } else { none }
+}
+
 // Returns the position of the closest lumber that fits, and the first of them if there's a tie.
-pub fn find(list: [Stock], thickness: Size, width: Size) -> Size? {
+fn find(list: [Stock], thickness: Size, width: Size) -> Size? {
   claim (result is none) == every stock in list { not is_within_a_32nd(stock, thickness, width) }
   claim if result is some(at) {
     at < list.size and is_within_a_32nd(list[at], thickness, width)
@@ -74,9 +90,15 @@ pub fn find(list: [Stock], thickness: Size, width: Size) -> Size? {
     }
   }
 
-  claim if result is some(at) { not has_closer(list, list[at], thickness, width) }
+  claim if thickness <= width and result is some(at) {
+    not has_closer(list, list[at], thickness, width)
+  }
 
-  at = try list.find_min_by(stock => misfit(stock, thickness, width))
+  at = try list.find_min_by(stock => {
+    total = (stock.thickness - thickness).abs() + (stock.width - width).abs()
+    (misfit(stock, thickness, width), total)
+  })
+
   if misfit(list[at], thickness, width) <= slack { at } else { none }
 }
 

@@ -89,7 +89,7 @@ fn identify(linked: Linked, solid: Size, list: [Stock]) -> Finding {
 }
 
 spec fn is_sawn_from(piece: Piece, reading: Reading, list: [Stock]) -> Bool {
-  lumber.find(list, reading.thickness, reading.width) == piece.stock
+  lumber.find_as_laid(list, reading.thickness, reading.width) == piece.stock
     and not lumber.has_closer(list, list[piece.stock], reading.thickness, reading.width)
     and piece.length == reading.length
     and can_turn_into(reading.cuts, piece.cuts)
@@ -100,7 +100,7 @@ fn piece_for(reading: Reading, list: [Stock]) -> Piece? {
   claim if result is some(piece) { is_sawn_from(piece, reading, list) }
 
   // Only a slice, or a reading that doesn't saw true, is refused once its lumber is found.
-  claim if lumber.find(list, reading.thickness, reading.width) is some(at) {
+  claim if lumber.find_as_laid(list, reading.thickness, reading.width) is some(at) {
     (result is not none)
       == (reading.length >= max(1, list[at].thickness - 2)
         and sawing.gives(reading.drawn, list[at], reading.length, reading.cuts))
@@ -112,7 +112,7 @@ fn piece_for(reading: Reading, list: [Stock]) -> Piece? {
 }
 
 fn stock_for(reading: Reading, list: [Stock]) -> Size? {
-  stock = try lumber.find(list, reading.thickness, reading.width)
+  stock = try lumber.find_as_laid(list, reading.thickness, reading.width)
   if is_slice(reading.length, list[stock].thickness) { none } else { stock }
 }
 
