@@ -70,6 +70,13 @@ fn list_cuts(bytes: [u8], stocks: [Stock]) -> CutList {
     solids_in(result.groups, result.unrecognized) == solid_count(bytes)
   }
 
+  // It's built from what each of the file's own solids was found to be, in the file's order.
+  claim if succeeds {
+    model.decode(bytes) returns decoded
+      and links.check(decoded.geometry) returns checked
+      and result == cut_list.build(pieces.identify_all(checked, stocks))
+  }
+
   linked = links.check(model.decode(bytes).geometry)
   cut_list.build(pieces.identify_all(linked, stocks))
 }

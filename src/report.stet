@@ -31,12 +31,16 @@ fn group_table(groups: [Group], stocks: [Stock]) -> Text {
 }
 
 fn group_rows(groups: [Group], stocks: [Stock]) -> List<List<Text>> {
-  // Under the heading, each group has one row, with its label, its count and its solids.
+  // Under the heading, each group has one row, with its label, its count, its piece and its solids.
   claim result.size == groups.size + 1
   claim every index, group in groups {
-    result[index + 1] is [label, quantity, _, _, _, _, solids]
+    result[index + 1] is [label, quantity, name, length, left, right, solids]
       and label == labels.for_group(index)
       and quantity == "{group.solids.size}"
+      and name == stocks[group.piece.stock].name
+      and length == inches.format(group.piece.length)
+      and left == describe_end(group.piece.cuts.left)
+      and right == describe_end(group.piece.cuts.right)
       and solids == number_ranges(group.solids)
   }
 
