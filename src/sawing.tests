@@ -223,3 +223,13 @@ test "a wedge that's listed is as long as the design once both cuts are made" (s
     expect (sawn_length(line) - (lean + taper) * across).abs() <= 1.0 / 8.0
   }
 }
+
+// Its back is a sliver that counts as part of one end, so its planes don't quite meet at its tip.
+test "a wedge's length is judged by the design's corners" {
+  (lean, taper, top) = (5.266277121921067, 3.092488444932849, -0.003857499362800665)
+  left = Slope { back: lean, top: top * lean }
+  right = Slope { back: -(lean + taper), top: -top * (lean + taper) }
+  design = board(1.5, 1.5, taper * (1.5 - top * 1.5) / 2.0, left, right)
+  expect printed_for(design).lines()[1]
+    == "  solid 1: sawing to the nearest 1/16\" and 0.1° wouldn't give this shape"
+}
