@@ -134,6 +134,7 @@ fn read_as(planes: [Plane], corners: [Point], volume: F64, top: Plane, back: Pla
   drawn = Block {
     thickness: thickness.size(),
     width: width.size(),
+    length: length.size(),
     left: tip_of(left, axes, middle),
     right: tip_of(right, axes, middle),
   }

@@ -16,7 +16,7 @@ const max_miss = 0.1247
 const max_crossing = 0.031
 
 // A board's shape in inches, measured from the middle of the box around it.
-pub data Block { thickness: F64, width: F64, left: Tip, right: Tip }
+pub data Block { thickness: F64, width: F64, length: F64, left: Tip, right: Tip }
 
 // One end of a block. Its reach is how far out it is along the center line.
 pub data Tip { reach: F64, slope: Slope }
@@ -30,13 +30,14 @@ pub fn gives(drawn: Block, stock: Stock, length: Size, cuts: Cuts) -> Bool {
   }
 
   // Steep cuts that cross by only a hair can still take a good deal off a long point.
-  sawn.ends_stay_apart(max_crossing) and (sawn.length() - drawn.length()).abs() <= max_miss
+  sawn.ends_stay_apart(max_crossing) and (sawn.remaining_length() - drawn.length).abs() <= max_miss
 }
 
 fn saw(stock: Stock, length: Size, cuts: Cuts) -> Block {
   Block {
     thickness: inches(stock.thickness),
     width: inches(stock.width),
+    length: inches(length),
     left: saw_end(stock, length, cuts.left),
     right: saw_end(stock, length, cuts.right),
   }
@@ -74,7 +75,7 @@ fn Tip.reach_at(self, y: F64, z: F64) -> F64 { @reach + @slope.back * y + @slope
 fn Block.wood_at(self, y: F64, z: F64) -> F64 { @left.reach_at(y, z) + @right.reach_at(y, z) }
 
 // From long point to long point. Each is on a long edge that's left, or where the two ends meet.
-fn Block.length(self) -> F64 {
+fn Block.remaining_length(self) -> F64 {
   (back, top) = (@width / 2.0, @thickness / 2.0)
   section = [(-back, -top), (back, -top), (back, top), (-back, top)]
   var outline = List<(F64, F64)>()
