@@ -77,6 +77,16 @@ fn identify(linked: Linked, solid: Size, list: [Stock]) -> Finding {
     }
   }
 
+  // No board is left off the list if its nearest length saws true, or the next 16th up does.
+  claim if surface.faces_of(linked, solid) returns sound {
+    every reading in measure.readings_of(sound) {
+      if surface.shell_count(linked, solid) == 1
+          and (can_saw(reading, list, 0) or can_saw(reading, list, 4)) {
+        result is :piece(_)
+      }
+    }
+  }
+
   faces = surface.faces_of(linked, solid) catch damage { return :unrecognized(:damaged(damage)) }
   if surface.shell_count(linked, solid) != 1 { return :unrecognized(:not_a_board) }
 
@@ -86,6 +96,14 @@ fn identify(linked: Linked, solid: Size, list: [Stock]) -> Finding {
     some(piece) => :piece(piece)
     none => :unrecognized(why_unmatched(readings, list))
   }
+}
+
+// The reading is some lumber's and is no slice, and it saws true with `extra` 64ths on its length.
+spec fn can_saw(reading: Reading, list: [Stock], extra: Size) -> Bool {
+  lumber.find_as_laid(list, reading.thickness, reading.width) is some(at)
+    and reading.length >= max(1, list[at].thickness - 2)
+    and Size.of(reading.length + extra) is some(length)
+    and sawing.gives(reading.drawn, list[at], length, reading.cuts)
 }
 
 spec fn is_sawn_from(piece: Piece, reading: Reading, list: [Stock]) -> Bool {

@@ -183,6 +183,32 @@ test "coordinates that went through single precision still give the same piece" 
   expect finding_for(placed.map_corners(corner => corner.to_f32().to_f64())) == finding_for(shape)
 }
 
+// ## Boards that come to a point
+
+// Half of these sizes are whole 64ths. The others are rounded when the lumber list is read.
+fn random_size(edit rng: random.Rng, least: F64, most: F64) -> F64 {
+  size = least + rng.float() * (most - least)
+  if rng.below(2) == 0 { size } else { (size * 64.0).ceil() / 64.0 }
+}
+
+test "a triangle with a square end and a miter of up to 60° is listed, however it lies" (
+  seed: u32,
+  motion: Motion,
+) {
+  var rng = random.new(u64(seed))
+  for _ in 0..20 {
+    width = random_size(edit rng, 1.0 / 32.0, 12.0)
+    thickness = random_size(edit rng, 1.0 / 32.0, width)
+    longest = width * F64(60).to_radians().tan()
+    list = lumber.parse("name,thickness,width\nany,{thickness},{width}\n")
+    for length in [thickness, random_size(edit rng, thickness, longest), longest] {
+      shape = slab([(0.0, 0.0), (length, 0.0), (0.0, width)], thickness)
+      findings = identify_all(links.check(geometry_of([shape, motion.apply(shape)])), list)
+      expect findings[0] is :piece(_) and findings[1] == findings[0]
+    }
+  }
+}
+
 // ## Splitting sides into faces
 
 // Splits a board's sides by a seam at each of `around`, where its long edges are at 0, 1, 2 and 3,

@@ -185,6 +185,17 @@ test "a right triangle comes out right if it's listed, and is listed up to a 70�
   }
 }
 
+test "a triangle at any setting up to 60° is listed, and comes out right" {
+  (_, thickness, width) = each(yard)
+  for tenths in 1..=600 {
+    length = width * (F64(tenths) / 10.0).to_radians().tan()
+    if length < thickness { continue }
+    design = slab([(0.0, 0.0), (length, 0.0), (0.0, width)], thickness)
+    line = line_for(design) else panic("it's one cut")
+    expect miss(design, line) <= 1.0 / 8.0 and not cuts_cross(line)
+  }
+}
+
 // This was listed as 48 5/16" with miters of 6.5° and 83.5°, which cross inside the board.
 test "a 48\" by 5 1/2\" triangle is too steep to list" {
   expect printed_for(right_triangle(48.0, 5.5)).lines()[1]
