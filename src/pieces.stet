@@ -7,6 +7,9 @@ import ./measure { Reading }
 import ./sawing
 import ./surface { Damage }
 
+// Lengths are listed in 16ths of an inch, and held in 64ths.
+const sixteenth = 4
+
 // All that's needed to saw a board, so boards are identical when their pieces are equal.
 pub type Piece {
   pub readonly stock: Size,   // This is a position in the lumber list.
@@ -56,23 +59,26 @@ pub fn identify_all(linked: Linked, list: [Stock]) -> List<Finding> {
   List.filled_by(linked.geometry.solids.size, solid => identify(linked, solid, list))
 }
 
-// The longest reading that matches the list wins. A square post has a reading for each side that it
-// could lie on, and the rank of the cuts picks the same one however the post was turned.
+// A board that comes to a point may not saw true at its nearest length, as the cuts cross if that's
+// too short. So as a last resort, it's tried 1/16" longer.
 fn identify(linked: Linked, solid: Size, list: [Stock]) -> Finding {
   // A piece always comes from a sound, single surface, and from a reading of it that saws true.
+  // It's 1/16" longer than that reading only if none saws true at its nearest length.
   claim if result is :piece(piece) {
+    readings = measure.readings_of(surface.faces_of(linked, solid))
     surface.is_closed(linked.geometry, linked.geometry.solids[solid])
       and surface.shell_count(linked, solid) == 1
-      and any reading in measure.readings_of(surface.faces_of(linked, solid)) {
-        is_sawn_from(piece, reading, list)
+      and any reading in readings {
+        is_sawn_from(piece, reading, list, extra_needed(readings, list))
       }
   }
 
-  // If such a surface has any reading that gives a piece, it's listed, and no reading is longer.
-  claim if surface.faces_of(linked, solid) returns sound {
-    every reading in measure.readings_of(sound) {
-      if surface.shell_count(linked, solid) == 1 and piece_for(reading, list) is some(option) {
-        result is :piece(piece) and piece.length >= option.length
+  // No reading gives a better piece, of those that need no more added to their length.
+  claim if result is :piece(piece) {
+    readings = measure.readings_of(surface.faces_of(linked, solid))
+    every reading in readings {
+      if piece_for(reading, list, extra_needed(readings, list)) is some(option) {
+        is_as_good(piece, option)
       }
     }
   }
@@ -91,8 +97,7 @@ fn identify(linked: Linked, solid: Size, list: [Stock]) -> Finding {
   if surface.shell_count(linked, solid) != 1 { return :unrecognized(:not_a_board) }
 
   readings = measure.readings_of(faces)
-  candidates = readings.filter_map(reading => piece_for(reading, list))
-  match candidates.min_by(piece => (-piece.length, piece.stock, piece.cuts.rank())) {
+  match best_piece(readings, list, 0) else best_piece(readings, list, sixteenth) {
     some(piece) => :piece(piece)
     none => :unrecognized(why_unmatched(readings, list))
   }
@@ -106,27 +111,43 @@ spec fn can_saw(reading: Reading, list: [Stock], extra: Size) -> Bool {
     and sawing.gives(reading.drawn, list[at], length, reading.cuts)
 }
 
-spec fn is_sawn_from(piece: Piece, reading: Reading, list: [Stock]) -> Bool {
-  lumber.find_as_laid(list, reading.thickness, reading.width) == piece.stock
-    and not lumber.has_closer(list, list[piece.stock], reading.thickness, reading.width)
-    and piece.length == reading.length
-    and can_turn_into(reading.cuts, piece.cuts)
-    and sawing.gives(reading.drawn, list[piece.stock], reading.length, reading.cuts)
+spec fn extra_needed(readings: [Reading], list: [Stock]) -> Size {
+  if readings.any(reading => can_saw(reading, list, 0)) { 0 } else { 4 }
 }
 
-fn piece_for(reading: Reading, list: [Stock]) -> Piece? {
-  claim if result is some(piece) { is_sawn_from(piece, reading, list) }
+spec fn is_sawn_from(piece: Piece, reading: Reading, list: [Stock], extra: Size) -> Bool {
+  can_saw(reading, list, extra)
+    and lumber.find_as_laid(list, reading.thickness, reading.width) == piece.stock
+    and not lumber.has_closer(list, list[piece.stock], reading.thickness, reading.width)
+    and piece.length == reading.length + extra
+    and can_turn_into(reading.cuts, piece.cuts)
+}
+
+// The longer piece is better, then the earlier lumber, and then the easier cuts.
+spec fn is_as_good(piece: Piece, other: Piece) -> Bool {
+  if piece.length != other.length { return piece.length > other.length }
+  if piece.stock != other.stock { return piece.stock < other.stock }
+  piece.cuts.rank() <= other.cuts.rank()
+}
+
+// The longest reading that matches the list wins. A square post has a reading for each side that it
+// could lie on, and the rank of the cuts picks the same one however the post was turned.
+fn best_piece(readings: [Reading], list: [Stock], extra: Size) -> Piece? {
+  candidates = readings.filter_map(reading => piece_for(reading, list, extra))
+  candidates.min_by(piece => (-piece.length, piece.stock, piece.cuts.rank()))
+}
+
+// Whether it's a slice goes by the reading's own length, before `extra` 64ths are added.
+fn piece_for(reading: Reading, list: [Stock], extra: Size) -> Piece? {
+  claim if result is some(piece) { is_sawn_from(piece, reading, list, extra) }
 
   // Only a slice, or a reading that doesn't saw true, is refused once its lumber is found.
-  claim if lumber.find_as_laid(list, reading.thickness, reading.width) is some(at) {
-    (result is not none)
-      == (reading.length >= max(1, list[at].thickness - 2)
-        and sawing.gives(reading.drawn, list[at], reading.length, reading.cuts))
-  }
+  claim (result is not none) == can_saw(reading, list, extra)
 
   stock = try stock_for(reading, list)
-  if not sawing.gives(reading.drawn, list[stock], reading.length, reading.cuts) { return none }
-  Piece(stock, reading.length, reading.cuts)
+  length = reading.length + extra
+  if not sawing.gives(reading.drawn, list[stock], length, reading.cuts) { return none }
+  Piece(stock, length, reading.cuts)
 }
 
 fn stock_for(reading: Reading, list: [Stock]) -> Size? {

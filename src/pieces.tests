@@ -209,6 +209,16 @@ test "a triangle with a square end and a miter of up to 60° is listed, however 
   }
 }
 
+// With 1/16" more, it would also saw true as a longer piece of 2x4.
+test "a length isn't rounded up if the solid can be sawn some other way" {
+  expect summary(slab([(0.0, 0.0), (3.5, 0.0), (1.25, 9.25)], 1.5)) == "2x10 3 1/2\""
+}
+
+test "a slice isn't rounded up into a board" {
+  triangle = slab([(0.0, 0.0), (1.45, 0.0), (0.0, 9.25)], 1.5)
+  expect finding_for(each(triangle, board(1.5, 9.25, 1.45))) is :unrecognized(:no_lumber(_, _))
+}
+
 // ## Splitting sides into faces
 
 // Splits a board's sides by a seam at each of `around`, where its long edges are at 0, 1, 2 and 3,

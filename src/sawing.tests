@@ -207,9 +207,12 @@ test "a steep cut is listed if a setting gives it" {
   expect (line.length, line.left, line.right) == (36.0, Settings {}, Settings { miter: 81.3 })
 }
 
+// Its nearest length is 5 1/2", where the two cuts would be one.
 test "a slanted sheet isn't listed as two cuts with nothing between them" {
   sheet = board(1.5, 5.5, 0.02, Slope { back: 1.0 }, Slope { back: -1.0 })
-  expect line_for(sheet) is none
+  line = line_for(sheet) else panic("it saws true when it's rounded up")
+  expect line.length == 5.5625 and miss(sheet, line) <= 1.0 / 8.0
+  expect long_edges(line).all(((left, right)) => right.x - left.x > 0.06)
 }
 
 // Each cut passes near the design's corners, but they'd meet 0.6" short of its tip.
@@ -241,6 +244,10 @@ test "a wedge's length is judged by the design's corners" {
   left = Slope { back: lean, top: top * lean }
   right = Slope { back: -(lean + taper), top: -top * (lean + taper) }
   design = board(1.5, 1.5, taper * (1.5 - top * 1.5) / 2.0, left, right)
-  expect printed_for(design).lines()[1]
-    == "  solid 1: sawing to the nearest 1/16\" and 0.1° wouldn't give this shape"
+  drawn_length = (lean + taper) * (1.5 - top * 1.5)
+
+  // At its nearest length, 12 9/16", it would come out 0.129" short.
+  line = line_for(design) else panic("it saws true when it's rounded up")
+  expect line.length == 12.625 and miss(design, line) <= 1.0 / 8.0 and not cuts_cross(line)
+  expect (sawn_length(line) - drawn_length).abs() <= 1.0 / 8.0
 }
