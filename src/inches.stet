@@ -16,6 +16,13 @@ pub fn parse(text: Str) -> Size? {
 }
 
 fn parse_fraction(text: Str) -> F64? {
+  // It takes every fraction that's less than one, and nothing else.
+  claim (result is not none)
+    == (text.cut('/') is (top, some(bottom))
+      and top.parse_digits(10) is some(parts)
+      and bottom.parse_digits(10) is some(whole)
+      and parts < whole)
+
   (above, below) = text.cut('/')
   (numerator, denominator) = (try above.parse_digits(10), try (try below).parse_digits(10))
 
@@ -38,6 +45,16 @@ expect parse("23/32") == 46
 
 expect parse(each("", "0", "0.001", "-1", "nan", "inf", "2e9", "1/0", "11/2", "1 2", "1-1/2"))
   is none
+
+test "a fraction is taken just if it's less than one" {
+  for denominator in 0..=64 {
+    for numerator in 1..=65 {
+      fraction = "{numerator}/{denominator}"
+      expect (parse(fraction) is not none) == (numerator < denominator)
+      expect (parse("4 {fraction}") is not none) == (numerator < denominator)
+    }
+  }
+}
 
 expect [0, 4, 64, 6176].map(size => format(size)) == ["0\"", "1/16\"", "1\"", "96 1/2\""]
 

@@ -192,6 +192,20 @@ test "the sample deck has the cut list in examples/" with scenarios {
   })
 }
 
+// Lists the sample deck, with this thickness and width for its decking in the lumber list.
+fn cut_with_decking(sizes: Str) -> CommandResult {
+  write_file("lumber.csv", sample_lumber.replace("5/4x6,1,5 1/2", "5/4x6,{sizes}"))
+  expect run_command("sample new") == CommandResult {}
+  run_command("cut new lumber.csv")
+}
+
+test "a lumber list with a fraction that's a whole inch is refused" with scenarios {
+  with_tool(() => {
+    expect cut_with_decking(each("4/4,5 1/2", "1,4 2/2"))
+      == refusal("lumber.csv: line 10: a size has to be in inches, such as 1.5 or 1 1/2")
+  })
+}
+
 // A triangle of two-by lumber, whose two miters meet at its front edge.
 fn pointed(width: F64, left_miter: F64, right_miter: F64) -> Shape {
   (left, right) = (sawn(left_miter, 0.0), sawn(right_miter, 0.0))
