@@ -56,6 +56,17 @@ test "a fraction is taken just if it's less than one" {
   }
 }
 
+// As in a model, rounding goes up from just under halfway.
+test "a size goes to the nearest 64th" {
+  for thousandths in 8..=12_000 {
+    (below, past) = (thousandths * 64 / 1000, thousandths * 64 % 1000)
+    (whole, rest) = (thousandths / 1000, thousandths % 1000)
+    for text in ["{whole}.{rest.zero_pad(3)}", "{whole} {rest}/1000"] {
+      expect parse(text) == if past <= 468 { below } else { below + 1 }
+    }
+  }
+}
+
 expect [0, 4, 64, 6176].map(size => format(size)) == ["0\"", "1/16\"", "1\"", "96 1/2\""]
 
 test "a size reads back" (size: u32) {

@@ -206,6 +206,33 @@ test "a lumber list with a fraction that's a whole inch is refused" with scenari
   })
 }
 
+test "decking that's listed as 5.465\" wide matches the sample's" with scenarios {
+  with_tool(() => {
+    expect cut_with_decking("1,5.465") == CommandResult { stdout: sample_list.utf8_lossy() }
+  })
+}
+
+test "decking that's listed as 5.455\" wide doesn't" with scenarios {
+  with_tool(() => {
+    ran = cut_with_decking("1,5.455")
+    expect ran.exit_code == 0
+    expect printout.lines_of(ran.stdout)
+      == printout.lines_of(sample_list.utf8_lossy()).filter(line => line.lumber != "5/4x6")
+
+    var unrecognized = List<(Int, Text)>()
+    for solid in 1..=64 {
+      if solid is 1 | 2 | 53 | 54 {
+        unrecognized.push((solid, "not a plain board with one straight cut at each end"))
+      } else if solid >= 30 {
+        unrecognized.push((solid, "no lumber in the list is 1\" x 5 1/2\""))
+      }
+    }
+
+    expect printout.unrecognized_of(ran.stdout) == unrecognized
+    expect printout.totals_of(ran.stdout) == [66, 29, 9, 37]
+  })
+}
+
 // A triangle of two-by lumber, whose two miters meet at its front edge.
 fn pointed(width: F64, left_miter: F64, right_miter: F64) -> Shape {
   (left, right) = (sawn(left_miter, 0.0), sawn(right_miter, 0.0))
