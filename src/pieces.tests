@@ -209,6 +209,32 @@ test "a triangle with a square end and a miter of up to 60° is listed, however 
   }
 }
 
+// The two ends meet in a corner, or along an edge if they have no bevel.
+test "moving or rotating a board whose two cuts meet never changes its piece" (
+  section: Section,
+  left: Setting,
+  right: Setting,
+  motion: Motion,
+) {
+  (thickness, width) = [(1.5, 3.5), (1.5, 5.53125), (1.5, 9.25), (3.5, 3.5)][section]
+  for (near, far) in [
+    (left, right),
+    (Setting { ..left, bevel: 0 }, Setting { ..right, bevel: 0 }),
+  ] {
+    (a, b) = (near.slope(), far.slope())
+    taper = (a.back + b.back).abs() * width + (a.top + b.top).abs() * thickness
+
+    // Parallel ends would leave no solid between them.
+    if taper == 0.0 { continue }
+    shape = board(thickness, width, taper / 2.0, a, b)
+
+    // The corners at its tip may be a hair apart, so it's linked before a move can merge them.
+    var moved = geometry_of([shape])
+    moved.points = motion.apply(Shape { faces: [moved.points] }).faces[0]
+    expect identify_all(links.check(moved), yard()) == [finding_for(shape)]
+  }
+}
+
 // With 1/16" more, it would also saw true as a longer piece of 2x4.
 test "a length isn't rounded up if the solid can be sawn some other way" {
   expect summary(slab([(0.0, 0.0), (3.5, 0.0), (1.25, 9.25)], 1.5)) == "2x10 3 1/2\""
