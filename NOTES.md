@@ -7,6 +7,8 @@
 - **Does rule 7 cover a triangle whose corners were rounded to 0.001" after it was rotated?** Here it
   doesn't. Its ends may then seem to cross, and about one in 650 is unrecognized, mostly with a miter
   near 10°. Allowing for that could change the line of a solid that's already listed.
+- **Does rule 7 cover lumber that's 1/64" thick?** Not if the triangle's length rounds to nothing. That
+  makes it a slice, and a slice stays unrecognized.
 
 ## Rules that must always hold
 1. Every solid appears exactly once, in the cut list or among the unrecognized shapes.
