@@ -1,14 +1,8 @@
 # Notes
 
 ## Open questions about the spec
-- **Is a thin sheet between two parallel miters a slice?** Here it isn't, since a slice goes by its
-  length from long point to long point. So a sheet 0.02" thick that crosses a 2x6 at 45° is rounded up
-  to 5 9/16" of 2x6.
-- **Does rule 7 cover a triangle whose corners were rounded to 0.001" after it was rotated?** Here it
-  doesn't. Its ends may then seem to cross, and about one in 650 is unrecognized, mostly with a miter
-  near 10°. Allowing for that could change the line of a solid that's already listed.
-- **Does rule 7 cover lumber that's 1/64" thick?** Not if the triangle's length rounds to nothing. That
-  makes it a slice, and a slice stays unrecognized.
+- **Is `--kerf 12.001` from 0 to 12?** Here it isn't. The range goes by what's written, before it's
+  rounded, so `--kerf 0.001` is taken, and is no kerf at all.
 
 ## Rules that must always hold
 1. Every solid appears exactly once, in the cut list or among the unrecognized shapes.
@@ -20,7 +14,12 @@
 5. The label on a solid is the one on its line of the cut list, and no two lines have the same label.
 6. Writing labels changes nothing else in my model, and never leaves it half written.
 7. A triangle with one square end and one miter of up to 60° is always listed, if it's drawn at the size
-   of lumber up to 12" wide and is at least as long as it is thick.
+   of lumber up to 12" wide and is at least as long as it is thick. Its corners have to be better
+   than 0.001" if it was rotated, and it mustn't be a slice, as it can be in lumber that's 1/64" thick.
+8. If I buy and saw what the plan says, I get every piece on the cut list exactly once, except those that
+   it names as left out.
+9. Moving, rotating or reordering solids never changes the plan.
+10. `--plan` never changes the cut list or the labels.
 
 ## Other rules
 - Identical pieces have the same lumber, the same printed length and the same angles to 0.1°.
@@ -37,7 +36,10 @@
 - A model has no grain, so any direction may be the length. A 6" block of 2x10 is listed as that, and a
   9 1/4" strip that's ripped to 2" is 2" of 2x10.
 - A slice is never a board, and is never rounded up into one. It's a solid whose nearest length is over
-  1/32" less than its lumber's thickness, or is nothing at all.
+  1/32" less than its lumber's thickness, or is nothing at all. That length is from long point to long
+  point, so a sheet 0.02" thick that crosses a 2x6 at 45° is no slice, and is 5 9/16" of 2x6.
+- A triangle whose corners were rounded to 0.001" after it was rotated is unrecognized if its ends then
+  seem to cross. So is one in 1/64" lumber whose length rounds to nothing.
 - A board with a notch, a hole, a rip or two cuts on one end isn't a plain board, and is unrecognized.
 - Sizes go to the nearest 64th of an inch. The closest lumber wins, judged by the size that's farther
   off and then by the other. After that, the earlier line wins.
@@ -54,6 +56,22 @@
   isn't damaged, so the exit code stays 0.
 - Each run replaces every label, and clears those of unrecognized shapes.
 - Labels are saved before the list is printed. If they can't be, or the model was changed during the
-  run, no list is printed.
+  run, no list or plan is printed.
 - Saving labels replaces the model's file, so another hard link to it keeps the old labels.
 - `sample` never replaces a file.
+- A plan's `lengths` are whole feet from 1 to 100, in any order, and a blank cell means none. With
+  `--plan`, a missing column or a bad cell is refused, even for lumber that the model doesn't use.
+  Without it the column is ignored, and `--kerf` and `--trim` are refused.
+- A planned piece comes whole from its own lumber, and takes its printed length. Angled ends don't nest.
+- A cut eats kerf ÷ (cos miter × cos bevel), by the printed angles, rounded up to a 64th. A board's gap is
+  the most that any end of its pieces eats.
+- Pieces fit a board if their lengths, both trims and one gap between neighbors come to at most its
+  length. The offcut is what's left after one more gap, rounded down to 1/16", and is never negative.
+- A piece that fits no length is left out, and the exit code is 1. Unrecognized shapes are never planned.
+- If a lumber has at most 12 pieces to plan, or at most 40 under at most four labels, the plan buys the
+  fewest feet possible. On a tie, it buys the fewest of the longest length, then of the next, and so on.
+  Pieces that are left out don't count toward those numbers.
+- Otherwise it never buys more than taking pieces in label order, putting each on the first
+  longest-length board with room, and then swapping each board for the shortest that holds its pieces.
+- The order and the sawing go in the lumber list's order, and then longest first. Identical boards share
+  a row, and of two rows the one with more of the first label where they differ comes first.
