@@ -8,6 +8,9 @@ pub const slack = 2
 // Sizes are in 64ths of an inch, and the thickness is the smaller one.
 pub data Stock { name: Text, thickness: Size, width: Size }
 
+// A length that lumber is sold in.
+pub type Feet = Int where 1 <= it <= 100
+
 pub type ListError = no_lumber | missing_column(Text) | bad_line(Int, Problem)
 
 pub table Problem | message: Str {
@@ -15,6 +18,8 @@ pub table Problem | message: Str {
   bad_size        | "a size has to be in inches, such as 1.5 or 1 1/2"
   same_name       | "an earlier line has the same name"
   same_size       | "an earlier line has the same size, so a shape can't tell them apart"
+  bad_lengths     | "lengths have to be whole feet from 1 to 100, such as 8 12 16"
+  misaligned      | "it needs one cell for each column, with spaces between its lengths"
 }
 
 pub ListError is Shown {
@@ -29,8 +34,7 @@ pub ListError is Shown {
 
 // Reads CSV with the columns name, thickness and width. Any others are ignored.
 pub fn parse(text: Str) -> List<Stock> {
-  var reader = csv.named_reader(text, ',')
-  reader.rename_columns(name => name.trim().lower_ascii())
+  var reader = open_list(text)
   var list = List<Stock>(), names = Set<Text>(), sizes = Set<(Size, Size)>()
   while reader.next() {
     stock = read_stock(reader)
@@ -45,6 +49,41 @@ pub fn parse(text: Str) -> List<Stock> {
   if list.is_empty() { fail ListError.no_lumber }
   list
 }
+
+// Reads the column `lengths`, which only a plan needs. Returns each lumber's, shortest first.
+pub fn parse_lengths(text: Str) -> List<List<Feet>> {
+  var reader = open_list(text), sold = List<List<Feet>>()
+  if not reader.names.has("lengths") { fail ListError.missing_column("lengths") }
+
+  loop {
+    // Lengths that are separated by commas spill out of their cell.
+    has_line = reader.next() catch csv.ParseError { line, kind: :wrong_cell_count } {
+      fail ListError.bad_line(line, :misaligned)
+    }
+
+    if not has_line { return sold }
+    sold.push(read_lengths(reader))
+  }
+}
+
+fn open_list(text: Str) -> csv.Reader {
+  var reader = csv.named_reader(text, ',')
+  reader.rename_columns(name => name.trim().lower_ascii())
+  reader
+}
+
+fn read_lengths(reader: csv.Reader) -> List<Feet> {
+  var lengths = List<Feet>()
+  for word in read_cell(reader, "lengths").words() {
+    lengths.push(parse_feet(word) else fail ListError.bad_line(reader.line, :bad_lengths))
+  }
+
+  lengths.sort()
+  lengths.dedup()
+  lengths
+}
+
+fn parse_feet(word: Str) -> Feet? { Feet.of(try word.parse_digits(10)) }
 
 fn read_stock(reader: csv.Reader) -> Stock {
   name = read_cell(reader, "name")

@@ -35,3 +35,30 @@ test "lumber that's off in one size is closer than lumber that's as far off in b
   list = parse("name,thickness,width\ndry,1.5,5.5\nwet,1.5,5 17/32\n")
   expect find(list, 98, 354) == 1
 }
+
+const sold_head = "name,thickness,width, Lengths\n2x4,1.5,3.5,8\n"
+
+fn lengths_complaint(text: Str) -> Text {
+  _ = parse_lengths(text) catch e { return "{e}" }
+  "none"
+}
+
+test "lengths may be in any order, repeated or blank" {
+  expect parse_lengths("{sold_head}2x6,1.5,5.5, 16  1 100 8 16\n\n2x8,1.5,7.25, \n")
+    == [[8], [1, 8, 16, 100], []]
+}
+
+test "a mistake in the lengths is named, but only if they're asked for" {
+  bad = each("0", "101", "10.5", "8.0", "-8", "+8", "8'", "8;12", "1e1", "99999999999999999999")
+  text = "{sold_head}2x6,1.5,5.5,12 {bad}\n"
+  expect lengths_complaint(text)
+    == "line 3: lengths have to be whole feet from 1 to 100, such as 8 12 16"
+  expect parse(text).size == 2
+}
+
+test "so is a missing column or cell" {
+  expect lengths_complaint(each("", "name,thickness,width\n2x4,1.5,3.5\n"))
+    == "the first line has no column called lengths"
+  expect lengths_complaint(sold_head + each("2x6,1.5,5.5\n", "2x6,1.5,5.5,8,12\n"))
+    == "line 3: it needs one cell for each column, with spaces between its lengths"
+}
