@@ -4,15 +4,27 @@ import ./precision { nearest }
 // Reads a size such as 1.5, 3/4 or 1 1/2. Returns none if it's over a billion inches, as no model
 // could hold it, or if it rounds to nothing.
 pub fn parse(text: Str) -> Size? {
-  inches = match text.words().list() {
-    [word] => try if word.has('/') { parse_fraction(word) } else { word.to_float() }
-    [whole, fraction] => F64(try whole.parse_digits(10)) + try parse_fraction(fraction)
-    else => return none
-  }
-
+  inches = try parse_unrounded(text)
   if not (0.0 < inches <= 1e9) { return none }
   size = nearest(inches * 64.0)
   if size == 0 { none } else { size }
+}
+
+// What a saw takes off: from nothing to 12".
+pub type Allowance = Int where 0 <= it <= 12 * 64
+
+// Reads a kerf or a trim, which is written and rounded as a size is.
+pub fn parse_allowance(text: Str) -> Allowance? {
+  inches = try parse_unrounded(text)
+  if 0.0 <= inches <= 12.0 { nearest(inches * 64.0) } else { none }
+}
+
+fn parse_unrounded(text: Str) -> F64? {
+  match text.words().list() {
+    [word] => if word.has('/') { parse_fraction(word) } else { word.to_float() }
+    [whole, fraction] => F64(try whole.parse_digits(10)) + try parse_fraction(fraction)
+    else => none
+  }
 }
 
 fn parse_fraction(text: Str) -> F64? {
@@ -46,6 +58,11 @@ expect parse("23/32") == 46
 expect parse(each("", "0", "0.001", "-1", "nan", "inf", "2e9", "1/0", "11/2", "1 2", "1-1/2"))
   is none
 
+expect parse_allowance(each("0", "0.0", "0/8", "0.007")) == 0
+expect parse_allowance(each("1/8", "0.125", "0.12")) == 8
+expect parse_allowance(each("12", "11 999/1000")) == 768
+expect parse_allowance(each("", "-1", "-0.001", "12.001", "12 1/64", "nan", "8/8", "1/8\"")) is none
+
 test "a fraction is taken just if it's less than one" {
   for denominator in 0..=64 {
     for numerator in 1..=65 {
@@ -63,6 +80,7 @@ test "a size goes to the nearest 64th" {
     (whole, rest) = (thousandths / 1000, thousandths % 1000)
     for text in ["{whole}.{rest.zero_pad(3)}", "{whole} {rest}/1000"] {
       expect parse(text) == if past <= 468 { below } else { below + 1 }
+      expect parse_allowance(text) == parse(text)
     }
   }
 }
