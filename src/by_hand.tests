@@ -1,0 +1,55 @@
+// Plans a lumber order slowly, from the owner's words and with none of the code that does it.
+import ./fitting { Board, Part, Saw }
+import ./lumber { Feet }
+
+// One lumber's pieces and what it's sold in. Each part's label is its position.
+pub data Job { parts: List<Part>, lengths: List<Feet>, saw: Saw }
+
+// Makes a job from generated numbers, with a count for each label. Pieces are a whole number of
+// `grain` 64ths, so a coarse grain gives many exact fits and ties.
+pub fn job_of(counts: [Int], grain: Int, pick: fn(Int) -> Int) -> Job {
+  saw = Saw { trim: [0, 0, 32, 768][pick(4)] }
+  most = [6, 16, 100][pick(3)]
+  var lengths: List<Feet> = List.filled_by([1, 2, 3, 30][pick(4)], _ => 3 + pick(most - 2))
+  lengths.sort()
+  lengths.dedup()
+
+  room = lengths[lengths.size - 1] * 768 - 2 * saw.trim
+  gaps = [[0, 0, 0], [8, 8, 8], [8, 12, 16], [0, 192, 768]][pick(4)]
+  parts = List.filled_by(counts.size, label => Part {
+    label,
+    count: counts[label],
+    length: grain * (1 + pick(room / grain) / [1, 2, 5][pick(3)]),
+    gap: gaps[pick(3)],
+  })
+
+  Job { parts, lengths, saw }
+}
+
+// A label for each piece, in label order.
+pub fn Job.pieces(self) -> List<Size> {
+  @parts.flat_map(part => List.filled(part.count, part.label))
+}
+
+pub fn Job.holds(self, feet: Int, labels: [Size]) -> Bool {
+  gap = labels.map(label => @parts[label].gap).max() else 0
+  labels.sum(label => @parts[label].length) + 2 * @saw.trim + (labels.size - 1) * gap
+    <= feet * 12 * 64
+}
+
+fn Job.shortest(self, labels: [Size]) -> Feet? {
+  @lengths.filter(feet => @holds(feet, labels)).min()
+}
+
+pub fn Job.as_the_owner_would(self) -> List<Board> {
+  longest = @lengths.max() else panic("it's sold")
+  var boards = List<List<Size>>()
+  for label in @pieces() {
+    match boards.find_where(board => @holds(longest, board + [label])) {
+      some(at) => boards[at].push(label)
+      none => boards.push([label])
+    }
+  }
+
+  boards.map(labels => Board { feet: @shortest(labels) else panic("it fits"), labels })
+}
