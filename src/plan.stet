@@ -9,6 +9,10 @@ pub data Row { stock: Size, boards: Size, feet: Feet, offcut: Size, labels: List
 
 pub data Plan { rows: List<Row>, left_out: List<Size> }
 
+pub fn Plan.pieces_left_out(self, groups: [Group]) -> Int {
+  @left_out.sum(label => groups[label].solids.size)
+}
+
 // The lengths that each lumber is sold in, shortest first, and the saw that will cut them.
 pub data Supplies { lengths: List<List<Feet>>, saw: Saw }
 
