@@ -4,11 +4,15 @@ import io
 import system
 import ./cut_list { CutList, solids_in }
 import ./drafting
+import ./fitting { Saw }
+import ./inches
 import ./labels
 import ./links
 import ./lumber { Stock }
 import ./model
 import ./pieces
+import ./plan { Plan, Supplies }
+import ./plan_report
 import ./report
 import ./sample
 
@@ -22,46 +26,94 @@ type Command =
 
 data Cut {
   dry_run: Bool,  // leave the model as it is
+  plan: Bool,     // also print what to buy, and what to saw from each board
+  kerf: Text?,    // the blade's width, for a plan (1/8 by default)
+  trim: Text?,    // what comes off each end of every board, for a plan (0 by default)
 }
 
-Cut is cli.Cli { dry_run as "-n --dry-run" }
+Cut is cli.Cli {
+  dry_run as "-n --dry-run", kerf as "--kerf INCHES", trim as "--trim INCHES"
+}
+
 Options is cli.Cli { command as "COMMAND" }
 
 // The ways that a run can go wrong. Each one holds the message for the user.
-type Failure = damaged_solids(Text) | bad_input(Text) | write_failed(Text)
+type Failure = missing_pieces(Text) | bad_input(Text) | write_failed(Text)
 
-fn cut(model_path: Path, lumber_path: Path, is_dry_run: Bool) {
+// Returns the saw to plan for, or none if no plan is wanted.
+fn saw_for(options: Cut) -> Saw? {
+  if not options.plan {
+    if options.kerf is none and options.trim is none { return none }
+    fail Failure.bad_input("--kerf and --trim are only for use with --plan")
+  }
+
+  var saw = Saw {}
+  if options.kerf is some(text) { saw.kerf = read_allowance("--kerf", text) }
+  if options.trim is some(text) { saw.trim = read_allowance("--trim", text) }
+  saw
+}
+
+fn read_allowance(option: Str, text: Str) -> inches.Allowance {
+  inches.parse_allowance(text)
+    else fail Failure.bad_input("{option} has to be from 0 to 12 inches, such as 0.125 or 1/8")
+}
+
+fn cut(model_path: Path, lumber_path: Path, is_dry_run: Bool, saw: Saw?) {
   claim if is_dry_run { io.update never called }
   claim never uses files except [files.read, io.update]
   claim before io.update(path, _, _, _) { path == model_path }
   claim never uses Stdout except [print]
   claim print.calls.size <= 1 and if succeeds { print called }
 
-  // What's printed is the list for the model that was read, and its labels were saved first.
+  // What's printed is the list for the model that was read, and its labels were saved first. A plan
+  // is for that same list, and only adds to what's printed.
   claim before print(text) {
     any io.read(path, _) returned contents {
       path == model_path and any list_cuts(measured, yard) returned made {
         measured == contents
-          and text == report.cut_list(made, yard)
           and (is_dry_run or save_labels(model_path, measured, made) returned _)
+          and if saw is none {
+            text == report.cut_list(made, yard)
+          } else {
+            any plan.make(groups, sold) returned outcome {
+              groups == made.groups and sold.saw == saw and text == with_plan(made, yard, outcome)
+            }
+          }
       }
     }
   }
 
-  stocks = read_lumber(lumber_path)
+  (stocks, supplies) = read_lumber(lumber_path, saw)
   bytes = io.read(model_path) catch e { fail Failure.bad_input("{e}") }
   list = list_cuts(bytes, stocks) catch e { fail Failure.bad_input("{model_path}: {e}") }
+  planned = if supplies is some(given) { some(plan.make(list.groups, given)) } else { none }
 
   // This comes first, so that nobody gets a list whose labels aren't in the model.
   if not is_dry_run { save_labels(model_path, bytes, list) }
-  print(report.cut_list(list, stocks))
+  print(match planned {
+    some(wanted) => with_plan(list, stocks, wanted)
+    none => report.cut_list(list, stocks)
+  })
 
+  fail_if_pieces_are_missing(list, planned)
+}
+
+fn with_plan(list: CutList, stocks: [Stock], planned: Plan) -> Text {
+  "{report.cut_list(list, stocks)}\n{plan_report.text(planned, list, stocks)}"
+}
+
+fn fail_if_pieces_are_missing(list: CutList, planned: Plan?) {
+  var problems = List<Text>()
   damaged = list.unrecognized.count(shape => shape.reason is :damaged(_))
   if damaged > 0 {
-    fail Failure.damaged_solids(
-      "the model has {damaged.with_noun("damaged solid", "damaged solids")}"
-    )
+    problems.push("the model has {damaged.with_noun("damaged solid", "damaged solids")}")
   }
+
+  if planned is some(made) and not made.left_out.is_empty() {
+    problems.push("the plan leaves out {made.pieces_left_out(list.groups).with_noun("piece")}")
+  }
+
+  if not problems.is_empty() { fail Failure.missing_pieces(problems.join(", and ")) }
 }
 
 fn list_cuts(bytes: [u8], stocks: [Stock]) -> CutList {
@@ -131,9 +183,15 @@ fn write_sample(path: Path) {
   io.save_new(path, bytes) catch e { fail Failure.write_failed("{e}") }
 }
 
-fn read_lumber(path: Path) -> List<Stock> {
+// The list's lengths are only read if there's a saw to plan for.
+fn read_lumber(path: Path, saw: Saw?) -> (List<Stock>, Supplies?) {
   text = io.read_text(path) catch e { fail Failure.bad_input("{e}") }
-  lumber.parse(text) catch e { fail Failure.bad_input("{path}: {e}") }
+  {
+    supplies = saw.map(given => Supplies { lengths: lumber.parse_lengths(text), saw: given })
+    (lumber.parse(text), supplies)
+  } catch e {
+    fail Failure.bad_input("{path}: {e}")
+  }
 }
 
 fn print(text: Str) {
@@ -147,7 +205,7 @@ fn print(text: Str) {
 fn run(command: Command) {
   match command {
     :cut(model_file, lumber_file, options) =>
-      cut(model_file.path(), lumber_file.path(), options.dry_run)
+      cut(model_file.path(), lumber_file.path(), options.dry_run, saw_for(options))
     :show(model_file) => show(model_file.path())
     :sample(model_file) => write_sample(model_file.path())
   }
@@ -161,7 +219,7 @@ fn main() -> u8 {
   options = cli.read<Options>("cutlist") catch e { return cli.report(e) }
   run(options.command) catch failure {
     return match failure {
-      :damaged_solids(message) => report_error(1, message)
+      :missing_pieces(message) => report_error(1, message)
       :bad_input(message) => report_error(2, message)
       :write_failed(message) => report_error(3, message)
     }

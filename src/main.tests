@@ -300,6 +300,83 @@ test "a changed byte never loses a solid, hangs or panics" (position: u16, byte:
   if solids is some(listed) { expect listed.sorted() == [0, 1, 2, 3, 4] }
 }
 
+// ## Plans
+
+const sold_yard = "name,thickness,width,lengths\n2x4,1.5,3.5,8\n2x6,1 1/2,5 1/2,12 16\n"
+
+const small_plan = """
+  Lumber  Buy  Length
+  2x4       1  8'
+  2x6       1  12'
+
+  Lumber  Boards  Length  Offcut    Pieces from each
+  2x4          1  8'      33 1/16"  1 A, 1 B
+  2x6          1  12'     18 1/8"   2 C
+
+  Plan: 4 pieces from 2 boards, 0 left out, 1 unrecognized
+
+  """
+
+test "a plan follows the same list, and the same labels are saved" with scenarios {
+  with_tool(() => {
+    write_file("yard", sold_yard)
+    planned = CommandResult { stdout: "{small_list}\n{small_plan}" }
+    expect run_command("cut deck yard --plan --dry-run") == planned
+    expect saved_deck() == small_deck()
+    expect run_command("cut deck yard --plan") == planned
+    expect saved_deck() == model.with_labels(small_deck(), ["C", "A", "", "C", "B"])
+  })
+}
+
+test "a plan that can't be made is refused, and nothing is written" with scenarios {
+  with_tool(() => {
+    expect run_command("cut deck yard --plan")
+      == refusal("yard: the first line has no column called lengths")
+    write_file("yard", "{sold_yard}6x6,5.5,5.5,101\n")
+    expect run_command("cut deck yard --plan")
+      == refusal("yard: line 4: lengths have to be whole feet from 1 to 100, such as 8 12 16")
+
+    write_file("yard", sold_yard)
+    for option in ["--kerf", "--trim"] {
+      for value in ["0", "wide"] {
+        expect run_command("cut deck yard {option} {value}")
+          == refusal("--kerf and --trim are only for use with --plan")
+      }
+
+      for value in ["-1", "12.001", "4/4", "''", "wide"] {
+        expect run_command("cut deck yard --plan {option} {value}")
+          == refusal("{option} has to be from 0 to 12 inches, such as 0.125 or 1/8")
+      }
+    }
+
+    expect saved_deck() == small_deck()
+  })
+}
+
+test "if pieces are left out, the labels are still saved and the exit code is 1" with scenarios {
+  with_tool(() => {
+    write_file("yard", sold_yard)
+    (stud, long) = (board(1.5, 3.5, 72.0), board(1.5, 3.5, 72.0625))
+    write_file("deck", model_of([stud, long, long, Shape { faces: stud.faces[1..] }]))
+    ran = run_command("cut deck yard --plan --trim 12 --kerf '1 1/2'")
+    expect ran.exit_code == 1
+    expect ran.stdout.ends_with("\nPlan: 1 piece from 1 board, 2 left out, 1 unrecognized\n")
+    expect ran.stderr
+      == "cutlist: the model has 1 damaged solid, and the plan leaves out 2 pieces\n"
+    expect model.decode(saved_deck()).labels == ["B", "A", "A", ""]
+  })
+}
+
+test "no plan is printed if the labels can't be saved" with scenarios {
+  with_tool(() => {
+    write_file("yard", sold_yard)
+    scenarios.main_host().edit_disk((edit disk) => { disk.free_bytes = 0 })
+    ran = run_command("cut deck yard --plan")
+    expect (ran.exit_code, ran.stdout) == (3, "")
+    expect saved_deck() == small_deck()
+  })
+}
+
 // ## Any deck, against a plain tally of what went into it
 
 table Part     | lumber: Str | length: F64 {
