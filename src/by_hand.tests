@@ -53,3 +53,37 @@ pub fn Job.as_the_owner_would(self) -> List<Board> {
 
   boards.map(labels => Board { feet: @shortest(labels) else panic("it fits"), labels })
 }
+
+// The lengths to buy, longest first. It tries every first board, and then the best for what's left.
+pub fn Job.least_possible(self) -> List<Int> {
+  var known = Map<List<Size>, List<Int>>()
+  @best_for(@pieces(), edit known)
+}
+
+fn Job.best_for(self, pieces: [Size], edit known: Map<List<Size>, List<Int>>) -> List<Int> {
+  if pieces.is_empty() { return [] }
+  if known.get(pieces) is some(order) { return order }
+
+  var orders = List<List<Int>>()
+  for (others, rest) in splits_of(pieces[1..]) {
+    feet = @shortest(others + [pieces[0]]) else continue
+    orders.push((@best_for(rest, edit known) + [feet]).sorted().reversed())
+  }
+
+  // Of two orders, the one with fewer of the longest length is the first to have a shorter board.
+  best = orders.min_by(order => (order.sum(), order[..])) else panic("each piece fits alone")
+  known[copy pieces] = best
+  best
+}
+
+// Every way to take some of the pieces, with those that are left.
+fn splits_of(pieces: [Size]) -> List<(List<Size>, List<Size>)> {
+  var splits: List<(List<Size>, List<Size>)> = [([], [])]
+  for run in pieces.chunks_by(label => label) {
+    splits = splits.flat_map(((taken, left)) => {
+      List.filled_by(run.size + 1, count => (taken + run[..count], left + run[count..]))
+    })
+  }
+
+  splits
+}

@@ -1,4 +1,5 @@
 // What to buy for a cut list, and what to saw from each board. A label is a position in the list.
+import ./cheapest
 import ./cut_list { Group }
 import ./first_fit
 import ./fitting { Board, Load, Part, Saw }
@@ -42,7 +43,11 @@ fn part_for(label: Size, groups: [Group], saw: Saw) -> Part {
 }
 
 fn pack(parts: [Part], lengths: [Feet], saw: Saw) -> List<Board> {
-  if parts.is_empty() { [] } else { first_fit.pack(parts, lengths, saw) }
+  if cheapest.is_small_enough(parts) {
+    cheapest.pack(parts, lengths, saw)
+  } else {
+    first_fit.pack(parts, lengths, saw)
+  }
 }
 
 // The longest boards come first, and then the one with more of the first label where they differ.

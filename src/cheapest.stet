@@ -1,0 +1,149 @@
+// Plans a few pieces of one lumber with the fewest feet possible.
+//
+// A selection is some of the pieces. It's held as a number with a digit for each label, which says
+// how many of that label's pieces it has. So putting two selections together adds their numbers.
+// The search finds the cheapest boards for every selection, by adding one board at a time.
+import ./fitting { Board, Load, Part, Saw }
+import ./lumber { Feet }
+
+// At most 11 * 11 * 11 * 11 selections, since the work grows almost with the square of their
+// number.
+pub fn is_small_enough(parts: [Part]) -> Bool {
+  pieces = parts.sum(part => part.count)
+  pieces <= 12 or (pieces <= 40 and parts.size <= 4)
+}
+
+// On a tie, it buys the fewest of the longest length, then of the next, and so on. The lengths are
+// shortest first, and each piece has to fit one of them.
+pub fn pack(parts: [Part], lengths: [Feet], saw: Saw) -> List<Board> {
+  require is_small_enough(parts)
+
+  selections = Selections(parts, lengths, saw)
+  var search = Search(selections.shortest.size)
+  for feet, choices in selections.by_length() {
+    if choices.is_empty() { continue }
+    price = search.price_next_length(feet, parts.sum(part => part.count))
+    for board in choices {
+      // If shorter boards hold the same pieces for less, this one is never worth buying.
+      if price < search.costs[board] { search.offer(board, price, selections) }
+    }
+  }
+
+  var boards = List<Board>(), remaining = selections.shortest.size - 1
+  while remaining > 0 {
+    board = search.last_boards[remaining]
+    feet = selections.shortest[board] else panic("each piece fits some length")
+    boards.push(Board { feet, labels: selections.labels_in(board) })
+    remaining -= board
+  }
+
+  boards
+}
+
+// One label's place in a selection's number.
+data Digit { label: Size, count: Size, place: Size }
+
+fn Digit.of(self, selection: Size) -> Size { selection / @place % (@count + 1) }
+
+// Has the shortest board that holds each selection, if any does. The first selection is empty, and
+// the last has every piece.
+data Selections { digits: List<Digit>, shortest: List<Feet?> }
+
+fn Selections.new(parts: [Part], lengths: [Feet], saw: Saw) -> Selections {
+  var digits = List<Digit>(), loads: List<Load> = [Load {}]
+  for part in parts {
+    place = loads.size
+    digits.push(Digit { label: part.label, count: part.count, place })
+    for fewer in 0..place * part.count { loads.push(loads[fewer].plus(part.one_piece())) }
+  }
+
+  Selections { digits, shortest: loads.map(load => saw.shortest_for(load, lengths)) }
+}
+
+// For each number of feet, the selections whose shortest board is that long, in order.
+fn Selections.by_length(self) -> List<List<Size>> {
+  var lists: List<List<Size>> = List.filled(101, [])
+  for selection in 1..@shortest.size {
+    if @shortest[selection] is some(feet) { lists[feet].push(selection) }
+  }
+
+  lists
+}
+
+fn Selections.labels_in(self, selection: Size) -> List<Size> {
+  @digits.flat_map(digit => List.filled(digit.of(selection), digit.label))
+}
+
+// The selections that are worth adding this board to, in order, of those that only use these
+// digits.
+fn Selections.partners_of(self, board: Size, digits: [Digit]) -> List<Size> {
+  var partners: List<Size> = [0]
+  for digit in digits {
+    others = digit.count - digit.of(board)
+
+    // If the board has room for another of these, it may as well take one from its partner.
+    if others == 0 or @shortest[board + digit.place] == @shortest[board] { continue }
+    for fewer in 0..partners.size * others { partners.push(partners[fewer] + digit.place) }
+  }
+
+  partners
+}
+
+// A cost is the feet that are bought times this, plus a smaller number that breaks ties.
+const per_foot = 1 << 50
+
+// This is more than 40 boards of 100' cost.
+const unreached = 4096 * per_foot
+
+// Has the least cost so far of each selection, and the board that was added last to reach it.
+data Search {
+  costs: List<Int>,
+  last_boards: List<Size>,
+  tie_limit: Int = 1,  // Every tie-breaker is below this.
+}
+
+fn Search.new(selections: Size) -> Search {
+  Search {
+    costs: List.filled_by(selections, selection => if selection == 0 { 0 } else { unreached }),
+    last_boards: List.filled(selections, 0),
+  }
+}
+
+// Returns the cost of a board that's longer than any so far. In a tie, one of these outweighs all
+// the shorter boards together.
+fn Search.price_next_length(edit self, feet: Size, most_boards: Size) -> Int {
+  if @tie_limit * (most_boards + 1) > per_foot { @renumber_ties() }
+  price = feet * per_foot + @tie_limit
+  @tie_limit *= most_boards + 1
+  price
+}
+
+// Makes the tie-breakers small again, and keeps the costs in the same order.
+fn Search.renumber_ties(edit self) {
+  var distinct = copy @costs
+  distinct.sort_by_int(cost => cost)
+  distinct.dedup()
+  for edit cost in @costs {
+    if cost < unreached {
+      cost = cost / per_foot * per_foot + distinct.partition_point(other => other < cost)
+    }
+  }
+
+  @tie_limit = distinct.size
+}
+
+// Tries adding a board to each partner. They go in order, so that it can be added more than once.
+fn Search.offer(edit self, board: Size, price: Int, selections: Selections) {
+  // A partner is the sum of its high and low digits, which saves listing them all.
+  middle = selections.digits.size / 2
+  lows = selections.partners_of(board, selections.digits[..middle])
+  for high in selections.partners_of(board, selections.digits[middle..]) {
+    for low in lows {
+      cost = @costs[high + low] + price
+      if cost < @costs[high + low + board] {
+        @costs[high + low + board] = cost
+        @last_boards[high + low + board] = board
+      }
+    }
+  }
+}

@@ -1,0 +1,51 @@
+import random
+import ./by_hand { Job }
+
+fn expect_least_possible(job: Job) {
+  boards = pack(job.parts, job.lengths, job.saw)
+  expect boards.flat_map(board => board.labels).sorted() == job.pieces()
+  expect boards.all(board => job.holds(board.feet, board.labels) and board.labels.is_sorted())
+  expect boards.map(board => Int(board.feet)).sorted().reversed() == job.least_possible()
+}
+
+fn job_from(seed: u32, most_labels: Int, most_of_each: Int) -> Job {
+  var rng = random.new(u64(seed))
+  counts = List.filled_by(1 + rng.below(most_labels), _ => 1 + rng.below(most_of_each))
+  by_hand.job_of(counts, [4, 192, 768][rng.below(3)], limit => rng.below(limit))
+}
+
+test "it buys the least possible, for few labels or many" (seed: u32) {
+  (most_labels, most_of_each) = each((1, 40), (2, 10), (4, 3), (6, 2), (8, 1))
+  expect_least_possible(job_from(seed, most_labels, most_of_each))
+}
+
+fn feet_for(count: Size, inches: Size, lengths: [Feet]) -> List<Feet> {
+  boards = pack([Part { label: 0, count, length: inches * 64, gap: 0 }], lengths, Saw {})
+  boards.map(board => board.feet).sorted()
+}
+
+test "on a tie it buys the fewest of the longest length, and then of the next" {
+  expect feet_for(2, 72, [6, 12]) == [6, 6]
+  expect feet_for(13, 12, [5, 6, 7, 8]) == [6, 7]
+  expect feet_for(25, 12, [7, 8, 9, 10]) == [8, 8, 9]
+
+  // Fewer feet come first, though.
+  expect feet_for(2, 60, [6, 11]) == [11]
+}
+
+test "ties are still told apart after a hundred lengths" (seed: u32) {
+  var rng = random.new(u64(seed))
+  parts =
+    List.filled_by(3, label => Part { label, count: 4, length: (4 + rng.below(30)) * 768, gap: 0 })
+  lengths: List<Feet> = List.filled_by(100, i => i + 1)
+  expect_least_possible(Job { parts, lengths, saw: Saw { trim: 768 } })
+}
+
+fn is_small(counts: [Size]) -> Bool {
+  is_small_enough(counts.map(count => Part { label: 0, count, length: 64, gap: 8 }))
+}
+
+test "it takes 12 pieces, or 40 under four labels" {
+  expect is_small([1; 12]) and is_small([8, 1, 1, 1, 1]) and is_small([10; 4]) and is_small([40])
+  expect not (is_small([1; 13]) or is_small([9, 1, 1, 1, 1]) or is_small([11, 10, 10, 10]))
+}
