@@ -277,13 +277,16 @@ test "boards that come to a point are listed, grouped and labeled by their lines
   })
 }
 
-test "scattering the sample deck's solids changes nothing in its list" (seed: u32) {
-  var rng = random.new(u64(seed)), shapes = List<Shape>()
-  for shape in sample.deck() {
+fn scattered(shapes: [Shape], edit rng: random.Rng) -> List<Shape> {
+  shapes.map(shape => {
     axis = vec3(rng.float() - 0.5, rng.float() - 0.5, rng.float() - 0.5)
-    shapes.push(shape.moved(axis * 10_000.0).rotated(axis, rng.float() * 360.0))
-  }
+    shape.moved(axis * 10_000.0).rotated(axis, rng.float() * 360.0)
+  })
+}
 
+test "scattering the sample deck's solids changes nothing in its list" (seed: u32) {
+  var rng = random.new(u64(seed))
+  shapes = scattered(sample.deck(), edit rng)
   stocks = lumber.parse(sample_lumber.utf8_lossy())
   expect report.cut_list(list_cuts(model_of(shapes), stocks), stocks) == sample_list.utf8_lossy()
 }
@@ -375,6 +378,177 @@ test "no plan is printed if the labels can't be saved" with scenarios {
     expect (ran.exit_code, ran.stdout) == (3, "")
     expect saved_deck() == small_deck()
   })
+}
+
+const sample_yard: [u8] = embed "../examples/yard.csv"
+const sample_plan: [u8] = embed "../examples/plan.txt"
+
+// Runs cut on the sample deck, with this lumber list.
+fn cut_sample(options: Str, lumber_list: [u8]) -> CommandResult {
+  write_file("yard", lumber_list)
+  write_file("deck", model_of(sample.deck()))
+  run_command("cut {options} deck yard")
+}
+
+fn after_sample_list(plan_text: Str) -> Text { "{sample_list.utf8_lossy()}\n{plan_text}" }
+
+test "the sample deck has the plan in examples/" with scenarios {
+  with_tool(() => {
+    expect cut_sample("--plan", sample_yard)
+      == CommandResult { stdout: after_sample_list(sample_plan.utf8_lossy()) }
+  })
+}
+
+test "the sample's long pieces are left out if boards are trimmed or not sold" with scenarios {
+  short = """
+    name,thickness,width,lengths
+    4x4,3 1/2,3 1/2,8 9 10
+    6x6,5 1/2,5 1/2,
+    2x12,1 1/2,11 1/4,
+    2x10,1 1/2,9 1/4,8 10 12
+    2x8,1 1/2,7 1/4,
+    2x6,1 1/2,5 1/2,
+    2x4,1 1/2,3 1/2,8 10 12
+    2x2,1 1/2,1 1/2,
+    5/4x6,1,5 1/2,12 16
+
+    """
+  expected = """
+    Lumber  Buy  Length
+    4x4       1  10'
+    2x4       1  12'
+    5/4x6     3  16'
+    5/4x6    22  12'
+
+    Lumber  Boards  Length  Offcut     Pieces from each
+    4x4          1  10'     11 1/4"    2 A, 2 B
+    2x4          1  12'     20 3/4"    1 H, 1 I
+    5/4x6        2  16'     10 5/8"    1 J, 1 M
+    5/4x6        1  16'     10 3/8"    5 M
+    5/4x6       19  12'     9 7/8"     1 K
+    5/4x6        2  12'     22 13/16"  1 L
+    5/4x6        1  12'     34 5/8"    3 M
+
+    Left out of the plan
+      C: no listed length of 2x10 is long enough
+      D: no listed length of 2x8 is long enough
+      E: no listed length of 2x8 is long enough
+      F: no listed length of 2x8 is long enough
+      G: no listed length of 2x8 is long enough
+
+    Plan: 39 pieces from 27 boards, 23 left out, 4 unrecognized
+
+    """
+  stderr = "cutlist: the plan leaves out 23 pieces\n"
+  with_tool(() => {
+    expect cut_sample("--plan --trim 1/2 -n", short)
+      == CommandResult { exit_code: 1, stdout: after_sample_list(expected), stderr }
+  })
+}
+
+const tied_yard = """
+  name,thickness,width,lengths
+  4x4,3 1/2,3 1/2,9 10
+  6x6,5 1/2,5 1/2,
+  2x12,1 1/2,11 1/4,
+  2x10,1 1/2,9 1/4,12 25
+  2x8,1 1/2,7 1/4,12
+  2x6,1 1/2,5 1/2,
+  2x4,1 1/2,3 1/2,6 12
+  2x2,1 1/2,1 1/2,
+  5/4x6,1,5 1/2,9 12
+
+  """
+
+test "the sample's ties go to shorter boards, with a wide blade" with scenarios {
+  expected = """
+    Lumber  Buy  Length
+    4x4       1  10'
+    2x10      2  12'
+    2x8      12  12'
+    2x4       2  6'
+    5/4x6    25  12'
+    5/4x6     2  9'
+
+    Lumber  Boards  Length  Offcut     Pieces from each
+    4x4          1  10'     11 9/16"   2 A, 2 B
+    2x10         2  12'     0"         1 C
+    2x8          2  12'     0"         1 D
+    2x8          8  12'     12"        1 E, 1 F
+    2x8          1  12'     13 1/2"    1 E, 1 G
+    2x8          1  12'     26 3/4"    1 E
+    2x4          1  6'      10 11/16"  1 H
+    2x4          1  6'      10 11/16"  1 I
+    5/4x6        2  12'     0"         1 J
+    5/4x6       19  12'     10 3/4"    1 K
+    5/4x6        2  12'     23 5/8"    1 L
+    5/4x6        2  12'     35 1/4"    3 M
+    5/4x6        2  9'      35 1/2"    2 M
+
+    Plan: 62 pieces from 44 boards, 0 left out, 4 unrecognized
+
+    """
+  with_tool(() => {
+    expect cut_sample("--plan --kerf 1/4", tied_yard)
+      == CommandResult { stdout: after_sample_list(expected) }
+  })
+}
+
+test "with no kerf, the sample's pieces fill some boards exactly" with scenarios {
+  expected = """
+    Lumber  Buy  Length
+    4x4       1  9'
+    2x10      2  12'
+    2x8      12  12'
+    2x4       2  6'
+    5/4x6    24  12'
+    5/4x6     2  9'
+
+    Lumber  Boards  Length  Offcut    Pieces from each
+    4x4          1  9'      1"        2 A, 2 B
+    2x10         2  12'     0"        1 C
+    2x8          2  12'     0"        1 D
+    2x8          8  12'     12 1/2"   1 E, 1 F
+    2x8          1  12'     14"       1 E, 1 G
+    2x8          1  12'     27"       1 E
+    2x4          1  6'      11 1/16"  1 H
+    2x4          1  6'      11 1/16"  1 I
+    5/4x6        2  12'     0"        1 J
+    5/4x6       19  12'     11"       1 K
+    5/4x6        2  12'     24"       1 L
+    5/4x6        1  12'     0"        4 M
+    5/4x6        2  9'      0"        3 M
+
+    Plan: 62 pieces from 43 boards, 0 left out, 4 unrecognized
+
+    """
+  with_tool(() => {
+    expect cut_sample("--plan --kerf 0", tied_yard)
+      == CommandResult { stdout: after_sample_list(expected) }
+  })
+}
+
+test "a bad length of lumber that the sample doesn't use only stops a plan" with scenarios {
+  bad = sample_yard.replace("2x2,1 1/2,1 1/2,8", "2x2,1 1/2,1 1/2,8 10.5")
+  with_tool(() => {
+    expect cut_sample("--plan", bad)
+      == refusal("yard: line 9: lengths have to be whole feet from 1 to 100, such as 8 12 16")
+    expect cut_sample("", bad) == CommandResult { stdout: sample_list.utf8_lossy() }
+    expect cut_sample("--kerf 1/8", sample_yard)
+      == refusal("--kerf and --trim are only for use with --plan")
+  })
+}
+
+test "scattering and shuffling the sample deck's solids changes nothing in its plan" (seed: u32) {
+  var rng = random.new(u64(seed)), shapes = scattered(sample.deck(), edit rng)
+  rng.shuffle(edit shapes)
+
+  yard_text = sample_yard.utf8_lossy()
+  stocks = lumber.parse(yard_text)
+  list = list_cuts(model_of(shapes), stocks)
+  planned =
+    plan.make(list.groups, Supplies { lengths: lumber.parse_lengths(yard_text), saw: Saw {} })
+  expect plan_report.text(planned, list, stocks) == sample_plan.utf8_lossy()
 }
 
 // ## Any deck, against a plain tally of what went into it
