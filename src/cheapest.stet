@@ -6,11 +6,13 @@
 import ./fitting { Board, Load, Part, Saw }
 import ./lumber { Feet }
 
+const most_pieces = 40
+
 // At most 11 * 11 * 11 * 11 selections, since the work grows almost with the square of their
 // number.
 pub fn is_small_enough(parts: [Part]) -> Bool {
   pieces = parts.sum(part => part.count)
-  pieces <= 12 or (pieces <= 40 and parts.size <= 4)
+  pieces <= 12 or (pieces <= most_pieces and parts.size <= 4)
 }
 
 // On a tie, it buys the fewest of the longest length, then of the next, and so on. The lengths are
@@ -22,7 +24,7 @@ pub fn pack(parts: [Part], lengths: [Feet], saw: Saw) -> List<Board> {
   var search = Search(selections.shortest.size)
   for feet, choices in selections.by_length() {
     if choices.is_empty() { continue }
-    price = search.price_next_length(feet, parts.sum(part => part.count))
+    price = search.price_next_length(feet)
     for board in choices {
       // If shorter boards hold the same pieces for less, this one is never worth buying.
       if price < search.costs[board] { search.offer(board, price, selections) }
@@ -96,11 +98,7 @@ const per_foot = 1 << 50
 const unreached = 4096 * per_foot
 
 // Has the least cost so far of each selection, and the board that was added last to reach it.
-data Search {
-  costs: List<Int>,
-  last_boards: List<Size>,
-  tie_limit: Int = 1,  // Every tie-breaker is below this.
-}
+data Search { costs: List<Int>, last_boards: List<Size> }
 
 fn Search.new(selections: Size) -> Search {
   Search {
@@ -111,11 +109,16 @@ fn Search.new(selections: Size) -> Search {
 
 // Returns the cost of a board that's longer than any so far. In a tie, one of these outweighs all
 // the shorter boards together.
-fn Search.price_next_length(edit self, feet: Size, most_boards: Size) -> Int {
-  if @tie_limit * (most_boards + 1) > per_foot { @renumber_ties() }
-  price = feet * per_foot + @tie_limit
-  @tie_limit *= most_boards + 1
-  price
+fn Search.price_next_length(edit self, feet: Size) -> Int {
+  // A cost's tie-breaker may come to have a board of this length for every piece.
+  if @largest_tie() >= per_foot / (most_pieces + 1) { @renumber_ties() }
+  feet * per_foot + @largest_tie() + 1
+}
+
+fn Search.largest_tie(self) -> Int {
+  var largest = 0
+  for cost in @costs { largest = max(largest, cost % per_foot) }
+  largest
 }
 
 // Makes the tie-breakers small again, and keeps the costs in the same order.
@@ -128,8 +131,6 @@ fn Search.renumber_ties(edit self) {
       cost = cost / per_foot * per_foot + distinct.partition_point(other => other < cost)
     }
   }
-
-  @tie_limit = distinct.size
 }
 
 // Tries adding a board to each partner. They go in order, so that it can be added more than once.

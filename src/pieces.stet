@@ -1,4 +1,5 @@
 // Decides what each solid is: a piece of lumber from the list, or something else.
+import parallel
 import ./cuts { Cuts, can_turn_into }
 import ./inches
 import ./links { Linked }
@@ -56,7 +57,7 @@ pub fn identify_all(linked: Linked, list: [Stock]) -> List<Finding> {
   claim result.size == linked.geometry.solids.size
   claim every solid, finding in result { finding == identify(linked, solid, list) }
 
-  List.filled_by(linked.geometry.solids.size, solid => identify(linked, solid, list))
+  parallel.filled_by(linked.geometry.solids.size, solid => identify(linked, solid, list))
 }
 
 // A board that comes to a point may not saw true at its nearest length, as the cuts cross if that's

@@ -1,4 +1,5 @@
 // What to buy for a cut list, and what to saw from each board. A label is a position in the list.
+import parallel
 import ./cheapest
 import ./cut_list { Group }
 import ./first_fit
@@ -29,12 +30,11 @@ pub fn make(groups: [Group], supplies: Supplies) -> Plan {
     }
   }
 
-  var rows = List<Row>()
-  for stock, parts in wanted {
-    rows.append(rows_for(stock, pack(parts, lengths[stock], saw), groups, saw))
-  }
+  rows = parallel.filled_by(wanted.size, stock => {
+    rows_for(stock, pack(wanted[stock], lengths[stock], saw), groups, saw)
+  })
 
-  Plan { rows, left_out }
+  Plan { rows: rows.flatten(), left_out }
 }
 
 fn part_for(label: Size, groups: [Group], saw: Saw) -> Part {
