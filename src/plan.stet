@@ -19,22 +19,49 @@ pub fn Plan.pieces_left_out(self, groups: [Group]) -> Int {
 pub data Supplies { lengths: List<List<Feet>>, saw: Saw }
 
 pub fn make(groups: [Group], supplies: Supplies) -> Plan {
-  (lengths, saw) = (supplies.lengths, supplies.saw)
-  var wanted: List<List<Part>> = List.filled(lengths.size, []), left_out = List<Size>()
+  // A label is left out just if its piece fits no length, and is then named once, in order.
+  claim every label, group in groups {
+    result.left_out.has(label) == not fits_some_length(group, supplies)
+  }
+
+  claim every label in result.left_out { label < groups.size }
+  claim every i in 1..result.left_out.size { result.left_out[i - 1] < result.left_out[i] }
+
+  // Sawing the rows gives every other piece exactly once. This is checked on every call.
+  claim every row in result.rows { is_sawable(row, groups, supplies) }
+  claim every label, group in groups {
+    times_sawn(result.rows, label) == if result.left_out.has(label) { 0 } else { group.solids.size }
+  }
+
+  var wanted: List<List<Part>> = List.filled(supplies.lengths.size, []), left_out = List<Size>()
   for label, group in groups {
-    part = part_for(label, groups, saw)
-    if lengths[group.piece.stock].any(feet => saw.fits(part.one_piece(), feet)) {
-      wanted[group.piece.stock].push(part)
-    } else {
+    if is_too_long(group, supplies) {
       left_out.push(label)
+    } else {
+      wanted[group.piece.stock].push(part_for(label, groups, supplies.saw))
     }
   }
 
-  rows = parallel.filled_by(wanted.size, stock => {
-    rows_for(stock, pack(wanted[stock], lengths[stock], saw), groups, saw)
-  })
+  rows = parallel
+    .filled_by(wanted.size, stock => {
+      rows_for(
+        stock,
+        pack(wanted[stock], supplies.lengths[stock], supplies.saw),
+        groups,
+        supplies.saw,
+      )
+    })
+    .flatten()
 
-  Plan { rows: rows.flatten(), left_out }
+  if not gives_every_piece(rows, groups, supplies) { panic("the plan gives just what's listed") }
+  Plan { rows, left_out }
+}
+
+fn is_too_long(group: Group, supplies: Supplies) -> Bool {
+  claim result == not fits_some_length(group, supplies)
+
+  alone = Load { pieces: 1, length: group.piece.length }
+  not supplies.lengths[group.piece.stock].any(feet => supplies.saw.fits(alone, feet))
 }
 
 fn part_for(label: Size, groups: [Group], saw: Saw) -> Part {
@@ -63,7 +90,92 @@ fn rows_for(stock: Size, take boards: List<Board>, groups: [Group], saw: Saw) ->
 }
 
 fn load_of(labels: [Size], groups: [Group], saw: Saw) -> Load {
+  claim result.pieces == labels.size and result.length == total_length(labels, groups)
+  claim every label in labels { saw.gap_for(groups[label].piece.cuts) <= result.gap }
+
   var load = Load {}
   for label in labels { load = load.plus(part_for(label, groups, saw).one_piece()) }
   load
+}
+
+// Saws the plan on paper, before anybody buys lumber for it.
+fn gives_every_piece(rows: [Row], groups: [Group], supplies: Supplies) -> Bool {
+  claim if result {
+    every row in rows { is_sawable(row, groups, supplies) }
+  }
+
+  claim if result {
+    every label, group in groups {
+      times_sawn(rows, label)
+        == if fits_some_length(group, supplies) { group.solids.size } else { 0 }
+    }
+  }
+
+  var sawn = List.filled(groups.size, 0)
+  for at, row in rows {
+    invariant sawn.size == groups.size
+    invariant every label in 0..groups.size { sawn[label] == times_sawn(rows[..at], label) }
+
+    if not can_saw(row, groups, supplies) { return false }
+    add_pieces(edit sawn, row)
+  }
+
+  for label, group in groups {
+    wanted = if is_too_long(group, supplies) { 0 } else { group.solids.size }
+    if sawn[label] != wanted { return false }
+  }
+
+  true
+}
+
+fn can_saw(row: Row, groups: [Group], supplies: Supplies) -> Bool {
+  claim if result { is_sawable(row, groups, supplies) }
+
+  row.labels.all(label => groups.get(label)?.piece.stock == row.stock)
+    and supplies.lengths[row.stock].has(row.feet)
+    and supplies.saw.fits(load_of(row.labels, groups, supplies.saw), row.feet)
+}
+
+fn add_pieces(edit sawn: [Int], row: Row) {
+  claim every label in 0..sawn.size { sawn[label] == (old sawn)[label] + pieces_from(row, label) }
+
+  for at, label in row.labels {
+    invariant every other in 0..sawn.size {
+      sawn[other] == (old sawn)[other] + row.boards * row.labels[..at].count(each => each == other)
+    }
+
+    sawn[label] += row.boards
+  }
+}
+
+// ## What a plan has to do, apart from the code above
+
+spec fn fits_some_length(group: Group, supplies: Supplies) -> Bool {
+  supplies.lengths.get(group.piece.stock) is some(lengths)
+    and any feet in lengths { group.piece.length + 2 * supplies.saw.trim <= feet * 12 * 64 }
+}
+
+// The board is on sale and is its pieces' own lumber. It has room for them and both trims, even if
+// the cut that eats most comes between all neighbors.
+spec fn is_sawable(row: Row, groups: [Group], supplies: Supplies) -> Bool {
+  supplies.lengths.get(row.stock) is some(lengths)
+    and lengths.has(row.feet)
+    and every label in row.labels {
+      groups.get(label) is some(group)
+        and group.piece.stock == row.stock
+        and total_length(row.labels, groups)
+            + 2 * supplies.saw.trim
+            + (row.labels.size - 1) * supplies.saw.gap_for(group.piece.cuts)
+          <= row.feet * 12 * 64
+    }
+}
+
+spec fn total_length(labels: [Size], groups: [Group]) -> Int {
+  labels.sum(label => groups.get(label)?.piece.length else 0)
+}
+
+spec fn times_sawn(rows: [Row], label: Int) -> Int { rows.sum(row => pieces_from(row, label)) }
+
+spec fn pieces_from(row: Row, label: Int) -> Int {
+  row.boards * row.labels.count(each => each == label)
 }

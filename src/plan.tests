@@ -34,3 +34,24 @@ test "rows go longest first, and then by who has more of the first label where t
   expect rows.map(row => Board { feet: row.feet, labels: row.labels }) == ordered
   expect rows.map(row => row.boards) == [1, 1, 2, 1, 1, 1, 1]
 }
+
+test "the check refuses a plan that wouldn't give each piece once" {
+  groups = [group(2, 0, 48), group(1, 1, 48), group(1, 1, 200)]
+  supplies = Supplies { lengths: [[8, 10], [8, 10]], saw: Saw {} }
+  pair = Row { stock: 0, boards: 1, feet: 10, offcut: 0, labels: [0, 0] }
+  single = Row { stock: 1, boards: 1, feet: 8, offcut: 0, labels: [1] }
+  expect gives_every_piece([pair, single], groups, supplies)
+  expect gives_every_piece([Row { ..pair, boards: 2, labels: [0] }, single], groups, supplies)
+
+  wrong = each(
+    Row { ..pair, labels: [0] },
+    Row { ..pair, labels: [0, 0, 3] },
+    Row { ..pair, boards: 2 },
+    Row { ..pair, feet: 8 },
+    Row { ..pair, feet: 9 },
+    Row { ..pair, stock: 1 },
+  )
+
+  expect not gives_every_piece([wrong, single], groups, supplies)
+  expect not gives_every_piece([pair], groups, supplies)
+}
