@@ -49,3 +49,17 @@ test "it takes 12 pieces, or 40 under four labels" {
   expect is_small([1; 12]) and is_small([8, 1, 1, 1, 1]) and is_small([10; 4]) and is_small([40])
   expect not (is_small([1; 13]) or is_small([9, 1, 1, 1, 1]) or is_small([11, 10, 10, 10]))
 }
+
+test "it buys the least possible for 12 different pieces" {
+  set_time_limit(120s)
+  parts =
+    List.filled_by(12, i => Part { label: i, count: 1, length: 5000 - 292 * i, gap: 8 + i % 3 * 4 })
+  expect_least_possible(Job { parts, lengths: [8, 10, 14], saw: Saw { trim: 32 } })
+}
+
+// These come to just 200', so no plan buys less.
+test "it buys the least possible for 40 pieces under four labels" {
+  sizes = [84, 66, 54, 36]
+  parts = List.filled_by(4, label => Part { label, count: 10, length: sizes[label] * 64, gap: 0 })
+  expect pack(parts, [10, 11, 20], Saw {}).map(board => board.feet) == List.filled(20, Feet(10))
+}

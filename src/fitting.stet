@@ -38,6 +38,10 @@ pub fn Load.plus(self, other: Load) -> Load {
 pub fn Saw.fits(self, load: Load, feet: Feet) -> Bool { @spare(load, feet) >= 0 }
 
 pub fn Saw.offcut(self, load: Load, feet: Feet) -> Size {
+  // It's whole 16ths, it never promises wood that isn't there, and it's less than 1/16" short.
+  spec remaining = feet * 12 * 64 - 2 * @trim - load.length - load.pieces * load.gap
+  claim result % 4 == 0 and (result == 0 or result <= remaining) and remaining < result + 4
+
   max(@spare(load, feet) - load.gap, 0) / 4 * 4
 }
 

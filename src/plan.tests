@@ -1,3 +1,5 @@
+import random
+import ./by_hand { Job }
 import ./cuts { Cuts, End }
 import ./pieces { Piece }
 
@@ -54,4 +56,50 @@ test "the check refuses a plan that wouldn't give each piece once" {
 
   expect not gives_every_piece([wrong, single], groups, supplies)
   expect not gives_every_piece([pair], groups, supplies)
+}
+
+// By hand, three of these would go on each 16' board, and a foot of it would be wasted.
+test "pieces that are left out don't count toward the limits on buying the least" {
+  supplies = Supplies { lengths: [[10, 16]], saw: Saw { kerf: 0 } }
+  too_long = List.filled_by(5, i => group(9, 0, 300 - i))
+  planned = make(too_long + [group(40, 0, 60)], supplies)
+  expect planned.rows == [Row { stock: 0, boards: 20, feet: 10, offcut: 0, labels: [5, 5] }]
+}
+
+// With a 1/8" blade, these miters eat 8, 12 and 16 64ths.
+const miters: List<(cuts.Angle, Size)> = [(0, 8), (450, 12), (-600, 16)]
+
+test "each lumber gets the least possible, or no more than the owner would buy" (seed: u32) {
+  var rng = random.new(u64(seed))
+  saw = Saw { trim: [0, 32, 768][rng.below(3)] }
+  var groups = List<Group>(), jobs = List<Job>()
+  for stock in 0..3 {
+    var job = Job { parts: [], lengths: List<Feet>(), saw }
+    for feet in [6, 8, 12, 16] {
+      if rng.below(3) > 0 { job.lengths.push(feet) }
+    }
+
+    for _ in 0..rng.below(7) {
+      (count, inches, (miter, gap)) =
+        (1 + rng.below(4), 6 + 6 * rng.below(33), miters[rng.below(3)])
+      groups.push(group(count, stock, inches, miter))
+      if job.lengths.any(feet => inches * 64 + 2 * saw.trim <= feet * 768) {
+        job.parts.push(Part { label: job.parts.size, count, length: inches * 64, gap })
+      }
+    }
+
+    jobs.push(job)
+  }
+
+  planned = make(groups, Supplies { lengths: jobs.map(job => job.lengths), saw })
+  expect planned.left_out.size == groups.size - jobs.sum(job => job.parts.size)
+  for stock, job in jobs {
+    rows = planned.rows.filter(row => row.stock == stock)
+    bought = rows.flat_map(row => List.filled(row.boards, Int(row.feet)))
+    if job.pieces().size <= 12 or job.parts.size <= 4 {
+      expect bought == job.least_possible()
+    } else {
+      expect bought.sum() <= job.as_the_owner_would().sum(board => board.feet)
+    }
+  }
 }
