@@ -63,3 +63,26 @@ test "it buys the least possible for 40 pieces under four labels" {
   parts = List.filled_by(4, label => Part { label, count: 10, length: sizes[label] * 64, gap: 0 })
   expect pack(parts, [10, 11, 20], Saw {}).map(board => board.feet) == List.filled(20, Feet(10))
 }
+
+// Every order here has the same feet, and most have all 40 boards of each length, so the
+// tie-breakers grow as fast as they can and earlier lengths often decide.
+test "renumbering keeps the feet and the order of ties" (seed: u32) {
+  var rng = random.new(u64(seed))
+  var search = Search { costs: List.filled(4, 7 * per_foot), last_boards: [] }
+  var counts: List<List<Int>> = List.filled(4, [])
+  for _ in 0..100 {
+    price = search.price_next_length(0)
+    for order in 0..4 {
+      count = if rng.below(10) == 0 { rng.below(40) } else { 40 }
+      search.costs[order] += count * price
+      counts[order].insert(0, count)
+    }
+
+    for a in 0..4 {
+      expect search.costs[a] / per_foot == 7
+      for b in 0..4 {
+        expect (search.costs[a] < search.costs[b]) == (counts[a] < counts[b])
+      }
+    }
+  }
+}
