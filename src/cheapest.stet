@@ -8,8 +8,7 @@ import ./lumber { Feet }
 
 const most_pieces = 40
 
-// At most 11 * 11 * 11 * 11 selections, since the work grows almost with the square of their
-// number.
+// These have at most 14,641 selections. The work grows almost with the square of that number.
 pub fn is_small_enough(parts: [Part]) -> Bool {
   pieces = parts.sum(part => part.count)
   pieces <= 12 or (pieces <= most_pieces and parts.size <= 4)
@@ -76,8 +75,7 @@ fn Selections.labels_in(self, selection: Size) -> List<Size> {
   @digits.flat_map(digit => List.filled(digit.of(selection), digit.label))
 }
 
-// The selections that are worth adding this board to, in order, of those that only use these
-// digits.
+// The selections that only use these digits and are worth adding this board to, in order.
 fn Selections.partners_of(self, board: Size, digits: [Digit]) -> List<Size> {
   var partners: List<Size> = [0]
   for digit in digits {

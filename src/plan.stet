@@ -42,17 +42,12 @@ pub fn make(groups: [Group], supplies: Supplies) -> Plan {
     }
   }
 
-  rows = parallel
-    .filled_by(wanted.size, stock => {
-      rows_for(
-        stock,
-        pack(wanted[stock], supplies.lengths[stock], supplies.saw),
-        groups,
-        supplies.saw,
-      )
-    })
-    .flatten()
+  by_lumber = parallel.filled_by(wanted.size, stock => {
+    boards = pack(wanted[stock], supplies.lengths[stock], supplies.saw)
+    rows_for(stock, boards, groups, supplies.saw)
+  })
 
+  rows = by_lumber.flatten()
   if not gives_every_piece(rows, groups, supplies) { panic("the plan gives just what's listed") }
   Plan { rows, left_out }
 }
@@ -79,8 +74,7 @@ fn pack(parts: [Part], lengths: [Feet], saw: Saw) -> List<Board> {
 
 // The longest boards come first, and then the one with more of the first label where they differ.
 fn rows_for(stock: Size, take boards: List<Board>, groups: [Group], saw: Saw) -> List<Row> {
-  // A board whose pieces have run out has fewer of the next label, so it ends with one past them
-  // all.
+  // A label past all the others ends each key, so that a board with nothing more on it comes later.
   boards.sort_by(board => (-board.feet, board.labels + [groups.size]))
   boards.chunks_by(board => board).map(alike => {
     Board { feet, labels } = alike[0]
