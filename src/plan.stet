@@ -107,7 +107,6 @@ fn gives_every_piece(rows: [Row], groups: [Group], supplies: Supplies) -> Bool {
 
   var sawn = List.filled(groups.size, 0)
   for at, row in rows {
-    invariant sawn.size == groups.size
     invariant every label in 0..groups.size { sawn[label] == times_sawn(rows[..at], label) }
 
     if not can_saw(row, groups, supplies) { return false }
@@ -133,13 +132,7 @@ fn can_saw(row: Row, groups: [Group], supplies: Supplies) -> Bool {
 fn add_pieces(edit sawn: [Int], row: Row) {
   claim every label in 0..sawn.size { sawn[label] == (old sawn)[label] + pieces_from(row, label) }
 
-  for at, label in row.labels {
-    invariant every other in 0..sawn.size {
-      sawn[other] == (old sawn)[other] + row.boards * row.labels[..at].count(each => each == other)
-    }
-
-    sawn[label] += row.boards
-  }
+  for label in row.labels { sawn[label] += row.boards }
 }
 
 // ## What a plan has to do, apart from the code above
