@@ -99,6 +99,8 @@ fn cut(model_path: Path, lumber_path: Path, is_dry_run: Bool, saw: Saw?) {
 }
 
 fn with_plan(list: CutList, stocks: [Stock], planned: Plan) -> Text {
+  claim result.starts_with(report.cut_list(list, stocks))
+
   "{report.cut_list(list, stocks)}\n{plan_report.text(planned, list, stocks)}"
 }
 
