@@ -1,8 +1,10 @@
 # Notes
 
 ## Open questions about the spec
-- **Is `--kerf 12.001` from 0 to 12?** Here it isn't. The range goes by what's written, before it's
-  rounded, so `--kerf 0.001` is taken, and is no kerf at all.
+- **May pieces of different widths share a board in the plan?** Here they don't, as a board is ripped
+  once, from end to end, before it's crosscut. Crosscutting first would sometimes buy less.
+- **If a rip doesn't saw true, should another width be tried?** Here it isn't. A steep triangle is only
+  ripped to the width in its reason, which is across its longest side, or else it stays unrecognized.
 
 ## Rules that must always hold
 1. Every solid appears exactly once, in the cut list or among the unrecognized shapes.
@@ -20,9 +22,11 @@
    it names as left out.
 9. Moving, rotating or reordering solids never changes the plan.
 10. `--plan` never changes the cut list or the labels.
+11. A solid that can be listed without a rip is never listed as ripped.
+12. A ripped piece always comes from wider lumber of its own thickness.
 
 ## Other rules
-- Identical pieces have the same lumber, the same printed length and the same angles to 0.1°.
+- Identical pieces have the same lumber, the same printed rip and length, and the same angles to 0.1°.
 - Angles go to 0.1°, as no saw sets finer. Each cut has to pass within 1/8" of the design's corners, on
   the lumber's listed size, and leave its length to 1/8". A long taper that fails is unrecognized.
 - A length goes to the nearest 1/16". If no way to saw a solid passes at that length, each is tried once
@@ -35,18 +39,28 @@
   wins, and then the easier cuts.
 - A model has no grain, so any direction may be the length. A 6" block of 2x10 is listed as that, and a
   9 1/4" strip that's ripped to 2" is 2" of 2x10.
-- A slice is never a board, and is never rounded up into one. It's a solid whose nearest length is over
-  1/32" less than its lumber's thickness, or is nothing at all. That length is from long point to long
-  point, so a sheet 0.02" thick that crosses a 2x6 at 45° is no slice, and is 5 9/16" of 2x6.
+- A solid whose reason would be `no lumber in the list is T x W` is ripped, if some lumber is wider than
+  W and within 1/32" of T, the smaller size. The narrowest wins, then the closest thickness, and then the
+  earlier line. No other solid is ripped.
+- A rip's width goes from the drawn size to the nearest 1/16", as a length does. The piece is then sawn by
+  the same rules as any other, from lumber of that width and the listed thickness. So a strip that's
+  ripped square may lie on any side.
+- A solid keeps its reason if its rip rounds to nothing, is a slice or doesn't saw true.
+- A slice is never crosscut from its lumber, and is never rounded up into a board. It's a solid whose
+  nearest length is over 1/32" less than its lumber's thickness, or is nothing at all. That length is from
+  long point to long point, so a sheet 0.02" thick that crosses a 2x6 at 45° is no slice, and is 5 9/16"
+  of 2x6. Thinner lumber may still give it, so a 1" slice of 4x4 is 3 1/2" of `5/4x6 ripped to 3 1/2"`.
 - A triangle whose corners were rounded to 0.001" after it was rotated is unrecognized if its ends then
   seem to cross. So is one in 1/64" lumber whose length rounds to nothing.
-- A board with a notch, a hole, a rip or two cuts on one end isn't a plain board, and is unrecognized.
+- A board with a notch, a hole, a beveled or tapered rip, or two cuts on one end isn't a plain board, and
+  is unrecognized.
 - Sizes go to the nearest 64th of an inch. The closest lumber wins, judged by the size that's farther
   off and then by the other. After that, the earlier line wins.
 - A lumber list is refused if it's empty, or repeats a name, a size or a heading. Its other columns are
   ignored, and thickness and width may be in either order. A fraction has to be less than one, so
   `11/2` and `4/4` are refused.
-- Groups are in the lumber list's order, and then longest first. They're labeled A to Z, AA, AB and so on.
+- Groups are in the lumber list's order. Within a lumber, full width comes first and then the rips from
+  widest to narrowest, each longest first. They're labeled A to Z, AA, AB and so on.
 - A board is described in the position with the least bevel, and then with its squarer end on the left.
 - Faces that lie in one plane, to 1/300", count as one side. A board may still be unrecognized if its
   faces are about 0.1" across and its coordinates are only good to 0.001".
@@ -62,16 +76,20 @@
 - A plan's `lengths` are whole feet from 1 to 100, in any order, and a blank cell means none. With
   `--plan`, a missing column or a bad cell is refused, even for lumber that the model doesn't use.
   Without it the column is ignored, and `--kerf` and `--trim` are refused.
+- The range of `--kerf` and `--trim` goes by what's written, before it's rounded. So `--kerf 12.001` is
+  refused, and `--kerf 0.001` is no kerf at all.
 - A planned piece comes whole from its own lumber, and takes its printed length. Angled ends don't nest.
+- All the pieces from one board have the same width, and it gives just one strip, however narrow that is.
+  The plan uses the lumber's plain name, so a board's labels say whether to rip it.
 - A cut eats kerf ÷ (cos miter × cos bevel), by the printed angles, rounded up to a 64th. A board's gap is
   the most that any end of its pieces eats.
 - Pieces fit a board if their lengths, both trims and one gap between neighbors come to at most its
   length. The offcut is what's left after one more gap, rounded down to 1/16", and is never negative.
 - A piece that fits no length is left out, and the exit code is 1. Unrecognized shapes are never planned.
-- If a lumber has at most 12 pieces to plan, or at most 40 under at most four labels, the plan buys the
-  fewest feet possible. On a tie, it buys the fewest of the longest length, then of the next, and so on.
-  Pieces that are left out don't count toward those numbers.
+- Each width of a lumber is planned by itself. If it has at most 12 pieces to plan, or at most 40 under at
+  most four labels, the plan buys the fewest feet possible. On a tie, it buys the fewest of the longest
+  length, then of the next, and so on. Pieces that are left out don't count toward those numbers.
 - Otherwise it never buys more than taking pieces in label order, putting each on the first
   longest-length board with room, and then swapping each board for the shortest that holds its pieces.
-- The order and the sawing go in the lumber list's order, and then longest first. Identical boards share
-  a row, and of two rows the one with more of the first label where they differ comes first.
+- The order and the sawing go in the lumber list's order, and then longest first, ripped or not. Identical
+  boards share a row, and of two rows the one with more of the first label where they differ comes first.
