@@ -18,8 +18,8 @@ pub spec fn solids_in(groups: [Group], unrecognized: [Unrecognized]) -> Int {
 
 pub fn CutList.piece_count(self) -> Int { @groups.sum(group => group.solids.size) }
 
-// Takes a finding for each solid. Groups are in the lumber list's order, and then longest first, so
-// their order doesn't depend on where the boards are in the model.
+// Takes a finding for each solid. Groups are in the lumber list's order, then widest first and then
+// longest first, so their order doesn't depend on where the boards are in the model.
 pub fn build(findings: [Finding]) -> CutList {
   // Every solid appears exactly once.
   claim solids_in(result.groups, result.unrecognized) == findings.size
@@ -73,8 +73,16 @@ pub fn build(findings: [Finding]) -> CutList {
     }
   }
 
-  groups.sort_by(group => (group.piece.stock, -group.piece.length, group.piece.cuts.rank()))
+  groups.sort_by(group => {
+    (group.piece.stock, width_rank(group.piece), -group.piece.length, group.piece.cuts.rank())
+  })
+
   CutList { groups, unrecognized }
+}
+
+// Full width comes first, and then the rips from widest to narrowest.
+fn width_rank(piece: Piece) -> (Int, Int) {
+  if piece.rip is some(width) { (1, -width) } else { (0, 0) }
 }
 
 // No solid is in two groups, or in a group and among the unrecognized shapes.

@@ -24,6 +24,20 @@ test "groups are ordered by lumber, then longest first, and then by their cuts" 
   expect list.unrecognized == [Unrecognized { solid: 2, reason: :not_a_board }]
 }
 
+test "within a lumber, full width comes first, and then the rips from widest to narrowest" {
+  ordered = [
+    piece(0, 100),
+    Piece(0, 500, Cuts {}, rip: 212),
+    Piece(0, 100, Cuts {}, rip: 212),
+    Piece(0, 900, Cuts {}, rip: 208),
+    Piece(0, 100, Cuts {}, rip: 208),
+    piece(1, 900),
+  ]
+
+  list = build(ordered.reversed().map(each => Finding.piece(each)))
+  expect list.groups.map(group => group.piece) == ordered
+}
+
 test "the order of the solids doesn't change the order of the groups" (findings: List<Finding>) {
   expect build(findings).groups.map(group => group.piece)
     == build(findings.reversed()).groups.map(group => group.piece)

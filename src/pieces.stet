@@ -16,18 +16,20 @@ pub type Piece {
   pub readonly stock: Size,   // This is a position in the lumber list.
   pub readonly length: Size,  // This is in 64ths of an inch.
   pub readonly cuts: Cuts,
+  pub readonly rip: Size?,  // This is the width in 64ths that the lumber is ripped to, if it is.
 }
   // No piece remembers which way its board was lying.
   claim @cuts == @cuts.standard()
 
-pub fn Piece.new(stock: Size, length: Size, cuts: Cuts) -> Piece {
+pub fn Piece.new(stock: Size, length: Size, cuts: Cuts, rip: Size? = none) -> Piece {
   claim result.stock == stock and result.length == length and can_turn_into(cuts, result.cuts)
+  claim result.rip == rip
 
-  Piece { stock, length, cuts: cuts.standard() }
+  Piece { stock, length, cuts: cuts.standard(), rip }
 }
 
 pub spec fn is_same_board(a: Piece, b: Piece) -> Bool {
-  a.stock == b.stock and a.length == b.length and can_turn_into(a.cuts, b.cuts)
+  a.stock == b.stock and a.rip == b.rip and a.length == b.length and can_turn_into(a.cuts, b.cuts)
 }
 
 pub proof fn equal_just_if_same_board(a: Piece, b: Piece) { claim (a == b) == is_same_board(a, b) }

@@ -1,10 +1,11 @@
 // Reads a printed cut list back as a person would, with none of the code that wrote it.
 
-// One line of the table. The length is in inches, and the solids are numbered from 1.
+// One line of the table. The rip and the length are in inches, and the solids are numbered from 1.
 pub data Line {
   label: Text,
   quantity: Int,
   lumber: Text,
+  rip: F64?,
   length: F64,
   left: Settings,
   right: Settings,
@@ -37,10 +38,12 @@ pub fn totals_of(printed: Str) -> List<Int> {
 fn read_line(text: Str) -> Line {
   cells = text.split_text("  ").map(cell => cell.trim()).filter(cell => not cell.is_empty())
   [label, quantity, lumber, length, left, right, solids] = cells else panic("it has seven columns")
+  (name, width) = lumber.cut_text(" ripped to ")
   Line {
     label,
     quantity: read_number(quantity),
-    lumber,
+    lumber: name,
+    rip: width.map(size => read_inches(size)),
     length: read_inches(length),
     left: read_settings(left),
     right: read_settings(right),

@@ -6,6 +6,7 @@ import ./inches
 import ./labels
 import ./links { Linked }
 import ./lumber { Stock }
+import ./pieces { Piece }
 import ./surface
 
 const legend = """
@@ -37,7 +38,7 @@ fn group_rows(groups: [Group], stocks: [Stock]) -> List<List<Text>> {
     result[index + 1] is [label, quantity, name, length, left, right, solids]
       and label == labels.for_group(index)
       and quantity == "{group.solids.size}"
-      and name == stocks[group.piece.stock].name
+      and name == describe_lumber(group.piece, stocks)
       and length == inches.format(group.piece.length)
       and left == describe_end(group.piece.cuts.left)
       and right == describe_end(group.piece.cuts.right)
@@ -50,7 +51,7 @@ fn group_rows(groups: [Group], stocks: [Stock]) -> List<List<Text>> {
     rows.push([
       labels.for_group(index),
       "{group.solids.size}",
-      stocks[group.piece.stock].name,
+      describe_lumber(group.piece, stocks),
       inches.format(group.piece.length),
       describe_end(group.piece.cuts.left),
       describe_end(group.piece.cuts.right),
@@ -59,6 +60,15 @@ fn group_rows(groups: [Group], stocks: [Stock]) -> List<List<Text>> {
   }
 
   rows
+}
+
+fn describe_lumber(piece: Piece, stocks: [Stock]) -> Text {
+  // It's the lumber's own name, and only a ripped piece has more after that.
+  claim result.starts_with(stocks[piece.stock].name)
+  claim (result == stocks[piece.stock].name) == (piece.rip is none)
+
+  name = stocks[piece.stock].name
+  if piece.rip is some(width) { "{name} ripped to {inches.format(width)}" } else { name }
 }
 
 fn describe_end(end: End) -> Text {

@@ -1,4 +1,4 @@
-import ./pieces { Finding, Piece }
+import ./pieces { Finding }
 import ./printout { Settings }
 
 const stocks: List<Stock> = [
@@ -24,6 +24,7 @@ fn expect_true_list(findings: [Finding]) {
     for number in line.solids {
       :piece(piece) = findings[number - 1] else panic("only pieces are in the table")
       expect line.lumber == stocks[piece.stock].name and line.length * 64.0 == F64(piece.length)
+      expect line.rip == piece.rip.map(width => F64(width) / 64.0)
       expect (line.left, line.right)
         == (settings_of(piece.cuts.left), settings_of(piece.cuts.right))
       distinct.add(piece)
@@ -40,13 +41,14 @@ fn expect_true_list(findings: [Finding]) {
 
 // Each pick chooses among a few kinds of finding, so that groups have runs and gaps.
 test "a printed list reads back as what was found" (
-  kinds: [(Bool, u16, Cuts); 3],
+  kinds: [(Bool, u16, Cuts, u16?); 3],
   reason: pieces.Reason,
   picks: List<u8>,
 ) {
   expect_true_list(picks.map(pick => match kinds.get(pick % 4) {
-    some((is_cedar, length, cuts)) =>
-      Finding.piece(Piece(if is_cedar { 1 } else { 0 }, length, cuts))
+    some((is_cedar, length, cuts, rip)) => Finding.piece(
+      Piece(if is_cedar { 1 } else { 0 }, length, cuts, rip.map(width => Size(width)))
+    )
     none => Finding.unrecognized(reason)
   }))
 }
