@@ -18,6 +18,9 @@ pub fn Plan.pieces_left_out(self, groups: [Group]) -> Int {
 // The lengths that each lumber is sold in, shortest first, and the saw that will cut them.
 pub data Supplies { lengths: List<List<Feet>>, saw: Saw }
 
+// A board is ripped once, from end to end, or not at all. So only pieces of one width can share it.
+data Strip { stock: Size, rip: Size? }
+
 pub fn make(groups: [Group], supplies: Supplies) -> Plan {
   // A label is left out just if its piece fits no length, and is then named once, in order.
   claim every label, group in groups {
@@ -33,20 +36,19 @@ pub fn make(groups: [Group], supplies: Supplies) -> Plan {
     times_sawn(result.rows, label) == if result.left_out.has(label) { 0 } else { group.solids.size }
   }
 
-  var wanted: List<List<Part>> = List.filled(supplies.lengths.size, []), left_out = List<Size>()
+  var wanted = Map<Strip, List<Part>>(), left_out = List<Size>()
   for label, group in groups {
     if is_too_long(group, supplies) {
       left_out.push(label)
     } else {
-      wanted[group.piece.stock].push(part_for(label, groups, supplies.saw))
+      strip = Strip { stock: group.piece.stock, rip: group.piece.rip }
+      wanted.get_or_insert(strip, []).push(part_for(label, groups, supplies.saw))
     }
   }
 
-  by_lumber = parallel.filled_by(wanted.size, stock => {
-    boards = pack(wanted[stock], supplies.lengths[stock], supplies.saw)
-    rows_for(stock, boards, groups, supplies.saw)
-  })
-
+  boards = boards_by_lumber(wanted, supplies)
+  by_lumber =
+    parallel.filled_by(boards.size, stock => rows_for(stock, boards[stock], groups, supplies.saw))
   rows = by_lumber.flatten()
   if not gives_every_piece(rows, groups, supplies) { panic("the plan gives just what's listed") }
   Plan { rows, left_out }
@@ -62,6 +64,17 @@ fn is_too_long(group: Group, supplies: Supplies) -> Bool {
 fn part_for(label: Size, groups: [Group], saw: Saw) -> Part {
   Group { piece, solids } = groups[label]
   Part { label, count: solids.size, length: piece.length, gap: saw.gap_for(piece.cuts) }
+}
+
+fn boards_by_lumber(wanted: Map<Strip, List<Part>>, supplies: Supplies) -> List<List<Board>> {
+  strips = wanted.keys()
+  packed = parallel.filled_by(strips.size, at => {
+    pack(wanted[strips[at]], supplies.lengths[strips[at].stock], supplies.saw)
+  })
+
+  var by_lumber: List<List<Board>> = List.filled(supplies.lengths.size, [])
+  for at, boards in take packed { by_lumber[strips[at].stock].append(boards) }
+  by_lumber
 }
 
 fn pack(parts: [Part], lengths: [Feet], saw: Saw) -> List<Board> {
@@ -125,6 +138,7 @@ fn can_saw(row: Row, groups: [Group], supplies: Supplies) -> Bool {
   claim if result { is_sawable(row, groups, supplies) }
 
   row.labels.all(label => groups.get(label)?.piece.stock == row.stock)
+    and row.labels.all(label => groups[label].piece.rip == groups[row.labels[0]].piece.rip)
     and supplies.lengths[row.stock].has(row.feet)
     and supplies.saw.fits(load_of(row.labels, groups, supplies.saw), row.feet)
 }
@@ -142,14 +156,17 @@ spec fn fits_some_length(group: Group, supplies: Supplies) -> Bool {
     and any feet in lengths { group.piece.length + 2 * supplies.saw.trim <= feet * 12 * 64 }
 }
 
-// The board is on sale and is its pieces' own lumber. It has room for them and both trims, even if
-// the cut that eats most comes between all neighbors.
+// The board is on sale and is its pieces' own lumber, and they all have one width. It has room for
+// them and both trims, even if the cut that eats most comes between all neighbors.
 spec fn is_sawable(row: Row, groups: [Group], supplies: Supplies) -> Bool {
   supplies.lengths.get(row.stock) is some(lengths)
     and lengths.has(row.feet)
     and every label in row.labels {
       groups.get(label) is some(group)
         and group.piece.stock == row.stock
+        and row.labels.all(
+          other => groups.get(other) is some(mate) and mate.piece.rip == group.piece.rip
+        )
         and total_length(row.labels, groups)
             + 2 * supplies.saw.trim
             + (row.labels.size - 1) * supplies.saw.gap_for(group.piece.cuts)

@@ -4,8 +4,14 @@ import ./cuts { Cuts, End }
 import ./pieces { Piece }
 
 // The plan doesn't look at which solids they are.
-fn group(count: Size, stock: Size, inches: Size, miter: cuts.Angle = 0) -> Group {
-  piece = Piece(stock, inches * 64, Cuts { right: End { miter } })
+fn group(
+  count: Size,
+  stock: Size,
+  inches: Size,
+  miter: cuts.Angle = 0,
+  rip: Size? = none,
+) -> Group {
+  piece = Piece(stock, inches * 64, Cuts { right: End { miter } }, rip)
   Group { piece, solids: List.filled(count, 0) }
 }
 
@@ -19,6 +25,21 @@ test "a piece comes from its own lumber, and is left out if that's too short" {
     ],
     left_out: [0, 2],
   }
+}
+
+// All five would fit on one 16' board, if it could be ripped after it was crosscut.
+test "only pieces of one width share a board, and a lumber's boards still go longest first" {
+  groups = [
+    group(1, 0, 20),
+    group(2, 0, 50, rip: 208),
+    group(1, 0, 10, rip: 208),
+    group(1, 0, 30, rip: 64),
+  ]
+  expect make(groups, Supplies { lengths: [[8, 10, 16]], saw: Saw { kerf: 0 } }).rows == [
+    Row { stock: 0, boards: 1, feet: 10, offcut: 10 * 64, labels: [1, 1, 2] },
+    Row { stock: 0, boards: 1, feet: 8, offcut: 76 * 64, labels: [0] },
+    Row { stock: 0, boards: 1, feet: 8, offcut: 66 * 64, labels: [3] },
+  ]
 }
 
 test "rows go longest first, and then by who has more of the first label where they differ" {
@@ -58,6 +79,18 @@ test "the check refuses a plan that wouldn't give each piece once" {
   expect not gives_every_piece([pair], groups, supplies)
 }
 
+test "it also refuses a board that would have two widths" {
+  groups = [group(1, 0, 10, rip: each(none, some(212))), group(1, 0, 10, rip: 208)]
+  supplies = Supplies { lengths: [[8]], saw: Saw {} }
+  shared = Row { stock: 0, boards: 1, feet: 8, offcut: 0, labels: [0, 1] }
+  expect not gives_every_piece([shared], groups, supplies)
+  expect gives_every_piece(
+    [Row { ..shared, labels: [0] }, Row { ..shared, labels: [1] }],
+    groups,
+    supplies,
+  )
+}
+
 // By hand, three of these would go on each 16' board, and a foot of it would be wasted.
 test "pieces that are left out don't count toward the limits on buying the least" {
   supplies = Supplies { lengths: [[10, 16]], saw: Saw { kerf: 0 } }
@@ -69,32 +102,37 @@ test "pieces that are left out don't count toward the limits on buying the least
 // With a 1/8" blade, these miters eat 8, 12 and 16 64ths.
 const miters: List<(cuts.Angle, Size)> = [(0, 8), (450, 12), (-600, 16)]
 
-test "each lumber gets the least possible, or no more than the owner would buy" (seed: u32) {
+const rips: List<Size?> = [none, some(212), some(208)]
+
+test "each width of a lumber gets the least possible, or no more than the owner would buy" (
+  seed: u32,
+) {
   var rng = random.new(u64(seed))
   saw = Saw { trim: [0, 32, 768][rng.below(3)] }
-  var groups = List<Group>(), jobs = List<Job>()
-  for stock in 0..3 {
-    var job = Job { parts: [], lengths: List<Feet>(), saw }
-    for feet in [6, 8, 12, 16] {
-      if rng.below(3) > 0 { job.lengths.push(feet) }
-    }
-
-    for _ in 0..rng.below(7) {
-      (count, inches, (miter, gap)) =
-        (1 + rng.below(4), 6 + 6 * rng.below(33), miters[rng.below(3)])
-      groups.push(group(count, stock, inches, miter))
-      if job.lengths.any(feet => inches * 64 + 2 * saw.trim <= feet * 768) {
-        job.parts.push(Part { label: job.parts.size, count, length: inches * 64, gap })
+  sold = List.filled_by(3, _ => [Feet(6), 8, 12, 16].filter(_ => rng.below(3) > 0))
+  var groups = List<Group>(), jobs = Map<(Size, Size?), Job>()
+  for stock, lengths in sold {
+    for rip in rips {
+      var job = Job { parts: [], lengths, saw }
+      for _ in 0..rng.below(7) {
+        (count, inches, (miter, gap)) =
+          (1 + rng.below(4), 6 + 6 * rng.below(33), miters[rng.below(3)])
+        groups.push(group(count, stock, inches, miter, rip))
+        if lengths.any(feet => inches * 64 + 2 * saw.trim <= feet * 768) {
+          job.parts.push(Part { label: job.parts.size, count, length: inches * 64, gap })
+        }
       }
-    }
 
-    jobs.push(job)
+      jobs[(stock, rip)] = job
+    }
   }
 
-  planned = make(groups, Supplies { lengths: jobs.map(job => job.lengths), saw })
-  expect planned.left_out.size == groups.size - jobs.sum(job => job.parts.size)
-  for stock, job in jobs {
-    rows = planned.rows.filter(row => row.stock == stock)
+  planned = make(groups, Supplies { lengths: sold, saw })
+  expect planned.left_out.size == groups.size - jobs.values().sum(job => job.parts.size)
+  for (stock, rip), job in jobs {
+    rows = planned.rows.filter(
+      row => row.stock == stock and row.labels.any(label => groups[label].piece.rip == rip)
+    )
     bought = rows.flat_map(row => List.filled(row.boards, Int(row.feet)))
     if job.pieces().size <= 12 or job.parts.size <= 4 {
       expect bought == job.least_possible()
