@@ -1,4 +1,4 @@
-// The lumber list, and which of its sizes a cross section is.
+// The lumber list, and which of its sizes a cross section is or can be ripped from.
 import csv
 import ./inches
 
@@ -141,6 +141,23 @@ fn find(list: [Stock], thickness: Size, width: Size) -> Size? {
   if misfit(list[at], thickness, width) <= slack { at } else { none }
 }
 
+// Returns the position of the narrowest lumber that's wider than this, and has its thickness. On a
+// tie the closest thickness wins, and then the first.
+pub fn find_wider(list: [Stock], thickness: Size, width: Size) -> Size? {
+  claim (result is none) == every stock in list { not can_rip(stock, thickness, width) }
+  claim if result is some(at) { is_best_to_rip(list, at, thickness, width) }
+
+  at = try list.find_min_by(stock => {
+    (not stock.is_wider(thickness, width), stock.width, (stock.thickness - thickness).abs())
+  })
+
+  if list[at].is_wider(thickness, width) { at } else { none }
+}
+
+fn Stock.is_wider(self, thickness: Size, width: Size) -> Bool {
+  @width > width and (@thickness - thickness).abs() <= slack
+}
+
 fn misfit(stock: Stock, thickness: Size, width: Size) -> Int {
   max((stock.thickness - thickness).abs(), (stock.width - width).abs())
 }
@@ -156,5 +173,21 @@ pub spec fn has_closer(list: [Stock], chosen: Stock, a: Int, b: Int) -> Bool {
     thickness_gain = (chosen.thickness - min(a, b)).abs() - (stock.thickness - min(a, b)).abs()
     width_gain = (chosen.width - max(a, b)).abs() - (stock.width - max(a, b)).abs()
     thickness_gain >= 0 and width_gain >= 0 and thickness_gain + width_gain > 0
+  }
+}
+
+pub spec fn can_rip(stock: Stock, thickness: Int, width: Int) -> Bool {
+  stock.width > width and -2 <= stock.thickness - thickness <= 2
+}
+
+pub spec fn is_best_to_rip(list: [Stock], chosen: Size, thickness: Int, width: Int) -> Bool {
+  list.get(chosen) is some(best) and can_rip(best, thickness, width) and every at, other in list {
+    (best_miss, other_miss) =
+      ((best.thickness - thickness).abs(), (other.thickness - thickness).abs())
+    if can_rip(other, thickness, width) {
+      best.width < other.width
+        or (best.width == other.width
+          and (best_miss < other_miss or (best_miss == other_miss and chosen <= at)))
+    }
   }
 }

@@ -36,6 +36,18 @@ test "lumber that's off in one size is closer than lumber that's as far off in b
   expect find(list, 98, 354) == 1
 }
 
+test "a rip comes from the narrowest lumber that's wider, and within 1/32\" of its thickness" {
+  list = parse("name,thickness,width\n2x8,1.5,7.25\n2x4,1.5,3.5\n2x6,1.5,5.5\n4x4,3.5,3.5\n")
+  expect [96, 223, 224, 351, 352, 463, 464].map(width => find_wider(list, 96, width))
+    == [1, 1, 2, 2, 0, 0, none]
+  expect [93, 94, 98, 99].map(thickness => find_wider(list, thickness, 200)) == [none, 1, 1, none]
+}
+
+test "of lumber that's equally narrow, the closest thickness wins, and then the first" {
+  list = parse("name,thickness,width\ntrue,1,9\nthick,1 1/32,7\nover,1 1/64,7\nunder,63/64,7\n")
+  expect [63, 64, 65, 66].map(thickness => find_wider(list, thickness, 200)) == [3, 2, 2, 1]
+}
+
 const sold_head = "name,thickness,width, Lengths\n2x4,1.5,3.5,8\n"
 
 fn lengths_complaint(text: Str) -> Text {
