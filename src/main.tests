@@ -119,7 +119,10 @@ test "no stale label is left after the lumber list changes" with scenarios {
     expect run_command("cut deck yard").exit_code == 0
     write_file("yard", "name,thickness,width\n2x6,1.5,5.5\n")
     expect run_command("cut deck yard").exit_code == 0
-    expect model.decode(saved_deck()).labels == ["A", "", "", "A", ""]
+    expect model.decode(saved_deck()).labels == ["A", "B", "", "A", "C"]
+    write_file("yard", "name,thickness,width\n2x4,1.5,3.5\n")
+    expect run_command("cut deck yard").exit_code == 0
+    expect model.decode(saved_deck()).labels == ["", "A", "", "", "B"]
   })
 }
 

@@ -62,8 +62,6 @@ pub fn identify_all(linked: Linked, list: [Stock]) -> List<Finding> {
   parallel.filled_by(linked.geometry.solids.size, solid => identify(linked, solid, list))
 }
 
-// A board that comes to a point may not saw true at its nearest length, as the cuts cross if that's
-// too short. So as a last resort, it's tried 1/16" longer.
 fn identify(linked: Linked, solid: Size, list: [Stock]) -> Finding {
   // A piece always comes from a sound, single surface, and from a reading of it that saws true.
   // It's 1/16" longer than that reading only if none saws true at its nearest length.
@@ -71,8 +69,12 @@ fn identify(linked: Linked, solid: Size, list: [Stock]) -> Finding {
     readings = measure.readings_of(surface.faces_of(linked, solid))
     surface.is_closed(linked.geometry, linked.geometry.solids[solid])
       and surface.shell_count(linked, solid) == 1
-      and any reading in readings {
-        is_sawn_from(piece, reading, list, extra_needed(readings, list))
+      and if piece.rip is none {
+        any reading in readings {
+          is_sawn_from(piece, reading, list, extra_needed(readings, list))
+        }
+      } else {
+        is_ripped_from(piece, readings, list)
       }
   }
 
@@ -86,12 +88,13 @@ fn identify(linked: Linked, solid: Size, list: [Stock]) -> Finding {
     }
   }
 
-  // No board is left off the list if its nearest length saws true, or the next 16th up does.
+  // No board is left off the list, or is ripped, if its nearest length saws true at full width, or
+  // the next 16th up does.
   claim if surface.faces_of(linked, solid) returns sound {
     every reading in measure.readings_of(sound) {
       if surface.shell_count(linked, solid) == 1
           and (can_saw(reading, list, 0) or can_saw(reading, list, 4)) {
-        result is :piece(_)
+        result is :piece(piece) and piece.rip is none
       }
     }
   }
@@ -100,10 +103,11 @@ fn identify(linked: Linked, solid: Size, list: [Stock]) -> Finding {
   if surface.shell_count(linked, solid) != 1 { return :unrecognized(:not_a_board) }
 
   readings = measure.readings_of(faces)
-  match best_piece(readings, list, 0) else best_piece(readings, list, sixteenth) {
-    some(piece) => :piece(piece)
-    none => :unrecognized(why_unmatched(readings, list))
-  }
+  if crosscut(readings, list) is some(piece) { return :piece(piece) }
+
+  reason = why_unmatched(readings, list)
+  if reason is :no_lumber(_, _) and rip(readings, list) is some(piece) { return :piece(piece) }
+  :unrecognized(reason)
 }
 
 // The reading is some lumber's and is no slice, and it saws true with `extra` 64ths on its length.
@@ -124,6 +128,23 @@ spec fn is_sawn_from(piece: Piece, reading: Reading, list: [Stock], extra: Size)
     and not lumber.has_closer(list, list[piece.stock], reading.thickness, reading.width)
     and piece.length == reading.length + extra
     and can_turn_into(reading.cuts, piece.cuts)
+    and piece.rip is none
+}
+
+// Its lumber is wider than the rip. Once that's ripped, it has a reading's sizes and saws true.
+spec fn is_ripped_from(piece: Piece, readings: [Reading], list: [Stock]) -> Bool {
+  piece.rip is some(width)
+    and list.get(piece.stock) is some(stock)
+    and 0 < width < stock.width
+    and any reading in readings {
+      strip = Stock { ..stock, width }
+      extra = extra_needed(readings, [strip])
+      -2 <= stock.thickness - reading.thickness <= 2
+        and -2 <= width - reading.width <= 2
+        and can_saw(reading, [strip], extra)
+        and piece.length == reading.length + extra
+        and can_turn_into(reading.cuts, piece.cuts)
+    }
 }
 
 // The longer piece is better, then the earlier lumber, and then the easier cuts.
@@ -131,6 +152,22 @@ spec fn is_as_good(piece: Piece, other: Piece) -> Bool {
   if piece.length != other.length { return piece.length > other.length }
   if piece.stock != other.stock { return piece.stock < other.stock }
   piece.cuts.rank() <= other.cuts.rank()
+}
+
+// A board that comes to a point may not saw true at its nearest length, as the cuts cross if that's
+// too short. So as a last resort, it's tried 1/16" longer.
+fn crosscut(readings: [Reading], list: [Stock]) -> Piece? {
+  best_piece(readings, list, 0) else best_piece(readings, list, sixteenth)
+}
+
+// Rips wider lumber to the solid's width, and then crosscuts that strip as if it were in the list.
+fn rip(readings: [Reading], list: [Stock]) -> Piece? {
+  section = try longest_reading(readings)
+  if section.rip == 0 { return none }
+
+  stock = try lumber.find_wider(list, section.thickness, max(section.width, section.rip))
+  piece = try crosscut(readings, [Stock { ..list[stock], width: section.rip }])
+  Piece(stock, piece.length, piece.cuts, section.rip)
 }
 
 // The longest reading that matches the list wins. A square post has a reading for each side that it
@@ -166,9 +203,14 @@ fn is_slice(length: Size, thickness: Size) -> Bool {
 fn why_unmatched(readings: [Reading], list: [Stock]) -> Reason {
   if readings.any(reading => stock_for(reading, list) is not none) { return :lost_in_rounding }
 
+  longest = longest_reading(readings) else return :not_a_board
+  :no_lumber(longest.thickness, longest.width)
+}
+
+// A solid that's no lumber is measured along its long direction, lying on a wide face. Two sides
+// may be the same in 64ths but not in 16ths, and then the larger is still its width.
+fn longest_reading(readings: [Reading]) -> Reading? {
   lengthwise =
     readings.filter(each => 0 < each.thickness <= each.width <= each.length + lumber.slack)
-  longest =
-    lengthwise.min_by(each => (-each.length, each.thickness, each.width)) else return :not_a_board
-  :no_lumber(longest.thickness, longest.width)
+  lengthwise.min_by(each => (-each.length, each.thickness, each.width, -each.rip))
 }

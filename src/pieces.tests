@@ -15,7 +15,10 @@ fn finding_for(shape: Shape) -> Finding {
 
 fn summary(shape: Shape) -> Text {
   match finding_for(shape) {
-    :piece(piece) => "{yard()[piece.stock].name} {inches.format(piece.length)}"
+    :piece(piece) => {
+      ripped = piece.rip.map(width => " ripped to {inches.format(width)},") else ""
+      "{yard()[piece.stock].name}{ripped} {inches.format(piece.length)}"
+    }
     :unrecognized(reason) => "{reason}"
   }
 }
@@ -29,7 +32,7 @@ test "the long direction is the length, if the list allows it" {
 }
 
 test "a shape that isn't in the list says why" {
-  expect summary(board(1.5, 4.0, 96.0)) == "no lumber in the list is 1 1/2\" x 4\""
+  expect summary(board(1.5, 10.0, 96.0)) == "no lumber in the list is 1 1/2\" x 10\""
   expect summary(board(3.5, 3.5, 0.25)) == "no lumber in the list is 1/4\" x 3 1/2\""
   expect summary(Shape { faces: [] }) == "damaged: it has no faces"
   bevel_ripped = slab([(0.0, 0.0), (5.5, 0.0), (5.0, 1.5), (0.0, 1.5)], 96.0)
@@ -243,6 +246,58 @@ test "a length isn't rounded up if the solid can be sawn some other way" {
 test "a slice isn't rounded up into a board" {
   triangle = slab([(0.0, 0.0), (1.45, 0.0), (0.0, 9.25)], 1.5)
   expect finding_for(each(triangle, board(1.5, 9.25, 1.45))) is :unrecognized(:no_lumber(_, _))
+}
+
+// ## Ripped boards
+
+test "a board is ripped from wider lumber, but only if it can't be listed without that" {
+  expect summary(board(1.5, 4.0, 96.0)) == "2x6 ripped to 4\", 96\""
+  expect summary(board(1.5, 4.0, 6.0)) == "2x6 ripped to 4\", 6\""
+  expect summary(board(1.5, 6.0, 9.25)) == "2x10 6\""
+  expect summary(board(1.5, 3.46875, 96.0)) == "2x4 96\""
+  expect summary(board(1.5, 3.453125, 96.0)) == "2x4 ripped to 3 7/16\", 96\""
+}
+
+test "a board is never ripped thinner" {
+  expect summary(board(0.75, 1.5, 96.0)) == "no lumber in the list is 3/4\" x 1 1/2\""
+  expect summary(board(3.0, 3.5, 96.0)) == "no lumber in the list is 3\" x 3 1/2\""
+}
+
+// By way of the nearest 64th, which is 4 1/32", the first of these would go up too.
+test "a rip's width is rounded just once, as a length is" {
+  expect summary(board(1.5, 4.025, 96.0)) == "2x6 ripped to 4\", 96\""
+  expect summary(board(1.5, 4.03, 96.0)) == "2x6 ripped to 4 1/16\", 96\""
+}
+
+test "a strip that's ripped square is the same piece on any side" {
+  width = each(1.5, 1.52)
+  mitered = finding_for(board(1.5, width, 48.0, right: sawn(10.0, 0.0)))
+  expect mitered is :piece(piece) and piece.rip == 96
+  expect finding_for(board(1.5, width, 48.0, right: sawn(0.0, 10.0))) == mitered
+}
+
+// Both sizes are 1 17/32" to the nearest 64th, but they go to different 16ths.
+test "a strip's width is its larger size, however little larger" {
+  strip = each(board(1.525, 1.535, 48.0), board(1.535, 1.525, 48.0))
+  expect summary(strip) == "2x4 ripped to 1 9/16\", 48\""
+}
+
+// The rip is 0.025" narrower than the design, which moves the short point of an 80° miter by 0.14".
+test "a solid keeps its reason if its rip doesn't saw true" {
+  expect summary(board(1.5, 4.0, 96.0, right: sawn(80.0, 0.0))) == "2x6 ripped to 4\", 107 3/8\""
+  expect summary(board(1.5, 4.025, 96.0, right: sawn(80.0, 0.0)))
+    == "no lumber in the list is 1 1/2\" x 4 1/32\""
+}
+
+test "or if the rip would be a slice, or nothing, or no narrower than its lumber" {
+  (sizes, shape) = each(
+    ("a,1 31/64,6", board(1.455, 1.455, 1.455)),
+    ("a,1/64,6", board(0.02, 0.02, 48.0)),
+    ("a,1 31/64,1 1/2\nb,1 7/16,1 31/64", board(1.47, 1.47, 1.4, right: sawn(3.0, 0.0))),
+  )
+
+  list = lumber.parse("name,thickness,width\n{sizes}\n")
+  expect identify_all(links.check(geometry_of([shape])), list) is [:unrecognized(:no_lumber(_, _))]
 }
 
 // ## Splitting sides into faces
