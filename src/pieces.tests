@@ -300,6 +300,65 @@ test "or if the rip would be a slice, or nothing, or no narrower than its lumber
   expect identify_all(links.check(geometry_of([shape])), list) is [:unrecognized(:no_lumber(_, _))]
 }
 
+// Widths in 128ths of an inch often fall exactly halfway between two marks.
+test "moving or rotating a ripped board never changes its piece" (
+  extra: u8,
+  left: Setting,
+  right: Setting,
+  motion: Motion,
+) {
+  for width in [1.5 + F64(extra % 8) / 128.0, 1.5 + F64(extra) / 128.0] {
+    for shape in [
+      board(1.5, width, 20.0, left.slope(), right.slope()),
+      board(1.5, width, width),
+      slab([(0.0, 0.0), (width, 0.0), (0.0, width + F64(extra % 5))], 1.5),
+    ] {
+      expect finding_for(motion.apply(shape)) == finding_for(shape)
+    }
+  }
+}
+
+// Follows the owner's words for a long board, whose sizes are whole 64ths. Returns a line and a
+// rip.
+fn by_the_owner(list: [Stock], thickness: Size, width: Size) -> (Size, Size)? {
+  var best: Size? = none
+  for at, stock in list {
+    miss = (stock.thickness - thickness).abs()
+    if miss > 2 or stock.width <= width { continue }
+    if best is some(so_far) {
+      rival = list[so_far]
+      if stock.width > rival.width { continue }
+      if stock.width == rival.width and miss >= (rival.thickness - thickness).abs() { continue }
+    }
+
+    best = at
+  }
+
+  (try best, (width + 2) / 4 * 4)
+}
+
+test "a board gets the lumber and the rip that the owner would choose" (seed: u32) {
+  var rng = random.new(u64(seed))
+  list = List.filled_by(1 + rng.below(8), at => {
+    Stock { name: "{at}", thickness: 61 + rng.below(7), width: 70 + 3 * rng.below(8) }
+  })
+
+  for _ in 0..10 {
+    (thickness, width) = (60 + rng.below(9), 68 + rng.below(28))
+    shape = board(F64(thickness) / 64.0, F64(width) / 64.0, 48.0)
+    found = identify_all(links.check(geometry_of([shape])), list)[0]
+    if list.any(
+      stock => max((stock.thickness - thickness).abs(), (stock.width - width).abs()) <= 2
+    ) {
+      expect found is :piece(piece) and piece.rip is none
+    } else if by_the_owner(list, thickness, width) is some((stock, ripped)) {
+      expect found == :piece(Piece(stock, 48 * 64, Cuts {}, ripped))
+    } else {
+      expect found == :unrecognized(:no_lumber(thickness, width))
+    }
+  }
+}
+
 // ## Splitting sides into faces
 
 // Splits a board's sides by a seam at each of `around`, where its long edges are at 0, 1, 2 and 3,
@@ -420,13 +479,15 @@ fn exact(size: F64) -> Int { (size * 1024.0).to_int() else panic("it's a small b
 
 // Each 625 boards include each one's mirror images. A short one can be read in several directions.
 test "two boards are the same piece just if a rotation lays one on the other" {
-  (thickness, length) = (each(1.5, 3.5), each(24.0, 3.75))
+  // The last two sections have to be ripped.
+  (thickness, width) = each((1.5, 3.5), (3.5, 3.5), (1.5, 2.5), (1.5, 1.5))
+  length = each(24.0, 3.75)
   leans = [-0.5, -0.25, 0.0, 0.25, 0.5]
   slopes = leans.flat_map(back => leans.map(top => Slope { back, top }))
   var piece_of = Map<List<(Int, Int, Int)>, Piece>()
   for left in slopes {
     for right in slopes {
-      shape = board(thickness, 3.5, length, left, right)
+      shape = board(thickness, width, length, left, right)
       :piece(piece) = finding_for(shape) else panic("it's in the list")
       expect piece_of.get_or_insert(fingerprint(shape), piece) == piece
     }

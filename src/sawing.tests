@@ -31,7 +31,8 @@ fn line_for(design: Shape) -> Line? { printout.lines_of(printed_for(design)).fir
 
 fn sizes_of(line: Line) -> (F64, F64) {
   (_, thickness, width) = yard.first_where(row => row.0 == line.lumber) else panic("it's in stock")
-  (thickness, width)
+  expect line.rip is none or line.rip is some(ripped) and 0.0 < ripped < width
+  (thickness, line.rip else width)
 }
 
 // How far behind its long point a cut is, at each of these (y, z) places in the lumber's section.
@@ -118,6 +119,23 @@ fn random_board(
 ) -> Shape {
   (_, thickness, width) = yard[rng.below(yard.size)]
   (t, w) = (thickness + spread(edit rng, off_size), width + spread(edit rng, off_size))
+  with_random_ends(edit rng, t, w, steepest, shortest_edge)
+}
+
+// The same, but of any width from its lumber's thickness to the full one.
+fn random_strip(edit rng: random.Rng, steepest: F64, shortest_edge: F64) -> Shape {
+  (_, thickness, width) = yard[rng.below(yard.size)]
+  ripped = thickness + rng.float() * (width - thickness)
+  with_random_ends(edit rng, thickness, ripped, steepest, shortest_edge)
+}
+
+fn with_random_ends(
+  edit rng: random.Rng,
+  t: F64,
+  w: F64,
+  steepest: F64,
+  shortest_edge: F64,
+) -> Shape {
   (left, right) = (random_slope(edit rng, steepest), random_slope(edit rng, steepest))
   taper = (left.back + right.back).abs() * w + (left.top + right.top).abs() * t
   board(t, w, shortest_edge + taper / 2.0, left, right)
@@ -161,6 +179,34 @@ test "a steep cut, a wedge or a sliver comes out right if it's listed" (seed: u3
       }
     }
   }
+}
+
+test "a strip of any width is listed up to 60°, and comes out right once it's ripped" (seed: u32) {
+  var rng = random.new(u64(seed))
+  for steepest in [0.0, 45.0, 60.0] {
+    design = random_strip(edit rng, steepest, 11.5 + rng.float() * 240.0)
+    line = line_for(design) else panic("it's a plain board")
+    expect miss(design, line) <= 1.0 / 8.0 and not cuts_cross(line)
+  }
+}
+
+test "a strip that's steep, short or pointed comes out right if it's listed" (seed: u32) {
+  var rng = random.new(u64(seed))
+  for steepest in [30.0, 75.0, 89.9] {
+    for shortest_edge in [0.0, rng.float() * 4.0, rng.float() * 40.0] {
+      design = random_strip(edit rng, steepest, shortest_edge)
+      if line_for(design) is some(line) {
+        expect miss(design, line) <= 1.0 / 8.0 and not cuts_cross(line)
+      }
+    }
+  }
+}
+
+// Its long side is 5.657", and its width rounds down from 2.828".
+test "a triangle is ripped along its longest side" {
+  line = line_for(right_triangle(4.0, 4.0)) else panic("it's listed")
+  expect (line.lumber, line.rip, line.length) == ("2x4", 2.8125, 5.6875)
+  expect (line.left, line.right) == (Settings { miter: 45.0 }, Settings { miter: 45.0 })
 }
 
 // This obtuse wedge of 2x4 is also a longer wedge of 2x2, on a side that's a hair out of square.
