@@ -133,12 +133,17 @@ fn find(list: [Stock], thickness: Size, width: Size) -> Size? {
     not has_closer(list, list[at], thickness, width)
   }
 
-  at = try list.find_min_by(stock => {
+  // Most readings of a solid fit nothing, and that's much quicker to tell than which is closest.
+  if not list.any(
+    stock => stock.has_thickness(thickness) and (stock.width - width).abs() <= slack
+  ) {
+    return none
+  }
+
+  list.find_min_by(stock => {
     total = (stock.thickness - thickness).abs() + (stock.width - width).abs()
     (misfit(stock, thickness, width), total)
   })
-
-  if misfit(list[at], thickness, width) <= slack { at } else { none }
 }
 
 // Returns the position of the narrowest lumber that's wider than this, and has its thickness. On a
@@ -155,8 +160,10 @@ pub fn find_wider(list: [Stock], thickness: Size, width: Size) -> Size? {
 }
 
 fn Stock.is_wider(self, thickness: Size, width: Size) -> Bool {
-  @width > width and (@thickness - thickness).abs() <= slack
+  @has_thickness(thickness) and @width > width
 }
+
+fn Stock.has_thickness(self, thickness: Size) -> Bool { (@thickness - thickness).abs() <= slack }
 
 fn misfit(stock: Stock, thickness: Size, width: Size) -> Int {
   max((stock.thickness - thickness).abs(), (stock.width - width).abs())
