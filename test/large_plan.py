@@ -16,3 +16,11 @@ check_plan([
     for sixteenths, miter in zip(random.sample(range(16 * 16, 60 * 16), 4), [0, 0, 30, 45])
     for _ in range(10)
 ], [8, 10, 12, 16, 20])
+
+# So does every width of a single lumber, which is 4 15/16" thick and 84" wide.
+check_plan([
+    (64 * 624 + 63, sixteenths / 16, miter, 84 - narrower / 16)
+    for narrower in range(1_250)
+    for sixteenths, miter in zip(random.sample(range(85 * 16, 120 * 16), 4), [0, 0, 30, 45])
+    for _ in range(10)
+], [8, 10, 12, 16, 20])

@@ -23,9 +23,10 @@ def rows_of(section):
 
 
 def check_plan(pieces, lengths, trim=0):
-    """Each piece is a lumber's number, a length and a miter. They all have to fit a length."""
-    for lumber, length, miter in pieces:
-        add_board(*size_of(lumber), length, miter=miter)
+    """Each piece is a lumber's number, a length, a miter and any rip. They all have to fit a length."""
+    for lumber, length, miter, *rip in pieces:
+        thickness, width = size_of(lumber)
+        add_board(thickness, rip[0] if rip else width, length, miter=miter)
     save("plan.model")
     with open("plan.csv", "w") as file:
         print("name,thickness,width,lengths", file=file)
@@ -49,7 +50,8 @@ def check_plan(pieces, lengths, trim=0):
         labels = [label for count, label in map(str.split, sawn.split(", ")) for _ in range(int(count))]
         lumbers, sizes, gaps = zip(*(listed[label] for label in labels))
         feet = int(length.rstrip("'"))
-        assert set(lumbers) == {lumber} and feet in lengths, (lumber, length, sawn)
+        assert len(set(lumbers)) == 1, (lumbers, sawn)
+        assert lumbers[0].split(" ripped to ")[0] == lumber and feet in lengths, (lumber, length, sawn)
         assert sum(sizes) + 2 * trim + (len(labels) - 1) * max(gaps) <= 12 * feet, (length, sawn)
         got.update(labels * int(boards))
         bought[lumber, length] += int(boards)
