@@ -99,6 +99,18 @@ fn identify(linked: Linked, solid: Size, list: [Stock]) -> Finding {
     }
   }
 
+  // Only a solid whose reason would be no lumber is ripped, and from the best for those sizes.
+  claim if result is :piece(piece) and piece.rip is some(ripped) {
+    why_unmatched(measure.readings_of(surface.faces_of(linked, solid)), list)
+        is :no_lumber(thickness, width)
+      and lumber.is_best_to_rip(list, piece.stock, thickness, max(width, ripped))
+  }
+
+  // A solid that's left with no lumber has none to be ripped from, or its rip doesn't saw true.
+  claim if result is :unrecognized(:no_lumber(_, _)) {
+    not can_rip_and_saw(measure.readings_of(surface.faces_of(linked, solid)), list)
+  }
+
   faces = surface.faces_of(linked, solid) catch damage { return :unrecognized(:damaged(damage)) }
   if surface.shell_count(linked, solid) != 1 { return :unrecognized(:not_a_board) }
 
@@ -131,19 +143,33 @@ spec fn is_sawn_from(piece: Piece, reading: Reading, list: [Stock], extra: Size)
     and piece.rip is none
 }
 
-// Its lumber is wider than the rip. Once that's ripped, it has a reading's sizes and saws true.
+// Its lumber is wider than the rip. Once that's ripped, it has a reading's sizes and saws true, and
+// no longer reading does.
 spec fn is_ripped_from(piece: Piece, readings: [Reading], list: [Stock]) -> Bool {
-  piece.rip is some(width)
-    and list.get(piece.stock) is some(stock)
-    and 0 < width < stock.width
+  width = piece.rip else return false
+  stock = list.get(piece.stock) else return false
+  strip = Stock { ..stock, width }
+  extra = extra_needed(readings, [strip])
+  0 < width < stock.width
     and any reading in readings {
-      strip = Stock { ..stock, width }
-      extra = extra_needed(readings, [strip])
       -2 <= stock.thickness - reading.thickness <= 2
         and -2 <= width - reading.width <= 2
         and can_saw(reading, [strip], extra)
         and piece.length == reading.length + extra
         and can_turn_into(reading.cuts, piece.cuts)
+    }
+    and every other in readings {
+      if can_saw(other, [strip], extra) { other.length + extra <= piece.length }
+    }
+}
+
+spec fn can_rip_and_saw(readings: [Reading], list: [Stock]) -> Bool {
+  longest_reading(readings) is some(section)
+    and section.rip > 0
+    and lumber.find_wider(list, section.thickness, max(section.width, section.rip)) is some(at)
+    and any reading in readings {
+      strip = Stock { ..list[at], width: section.rip }
+      can_saw(reading, [strip], 0) or can_saw(reading, [strip], 4)
     }
 }
 
@@ -162,6 +188,9 @@ fn crosscut(readings: [Reading], list: [Stock]) -> Piece? {
 
 // Rips wider lumber to the solid's width, and then crosscuts that strip as if it were in the list.
 fn rip(readings: [Reading], list: [Stock]) -> Piece? {
+  claim if result is some(piece) { is_ripped_from(piece, readings, list) }
+  claim (result is not none) == can_rip_and_saw(readings, list)
+
   section = try longest_reading(readings)
   if section.rip == 0 { return none }
 

@@ -282,7 +282,7 @@ test "a strip's width is its larger size, however little larger" {
   expect summary(strip) == "2x4 ripped to 1 9/16\", 48\""
 }
 
-// The rip is 0.025" narrower than the design, which moves the short point of an 80° miter by 0.14".
+// The second rip is 0.025" narrower than its design, which moves the short point by 0.14".
 test "a solid keeps its reason if its rip doesn't saw true" {
   expect summary(board(1.5, 4.0, 96.0, right: sawn(80.0, 0.0))) == "2x6 ripped to 4\", 107 3/8\""
   expect summary(board(1.5, 4.025, 96.0, right: sawn(80.0, 0.0)))
