@@ -65,3 +65,91 @@ These are as the notes or the tickets say, or can't be helped, but each could co
 - 1,500 garbled or shortened models, a doubled one, pipes, links, six runs at once, a full standard output,
   and a model that was replaced during the run. None panicked or lost data.
 - 50,000 rips under 50,000 labels (4 s), 50,000 in 1,250 widths (2 s), and solids with 100,000 faces.
+
+## 2027-01-09, a second review of the same code (e0e9117)
+This one looked where the first didn't, and found one more bug. The first review's bug is still open.
+
+### Bug: a flat face that's shaped like an L, a U or a frame is called bent
+The input is a 96" 2x12 whose top is split into a rectangle and an L that's 1 1/2" wide, and a steel angle
+of 3" by 3" by 1/4". Each is there twice, once as drawn and once rotated, with its corners rounded to 0.001".
+Run this with `PYTHONPATH=test python3 -B`:
+
+    import math, model_file as m
+    def add(corners, faces, z, x):  # turns it about z and then x, and rounds its corners
+        m.add_solid(corners, faces)
+        c, s, C, S = (f(math.radians(a)) for a in (z, x) for f in (math.cos, math.sin))
+        spun = [(c*p - s*q, s*p + c*q, r) for p, q, r in corners]
+        m.points[-len(corners):] = [[round(v, 3) for v in (p, C*q - S*r, S*q + C*r)] for p, q, r in spun]
+    board = [(p, q, r) for r in (0, 1.5) for p, q in [(0, 0), (96, 0), (96, 11.25), (0, 11.25)]]
+    board += [(96, 1.5, 1.5), (1.5, 1.5, 1.5), (1.5, 11.25, 1.5)]
+    for z, x in (0, 0), (30, 20):
+        add(board, [[3, 2, 1, 0], [4, 5, 8, 9, 10, 7], [9, 8, 6, 10], [0, 1, 5, 4], [1, 2, 6, 8, 5],
+                    [2, 3, 7, 10, 6], [3, 0, 4, 7]], z, x)
+    angle = [(p, q, r) for p in (0, 6) for q, r in [(0, 0), (3, 0), (3, .25), (.25, .25), (.25, 3), (0, 3)]]
+    sides = [[i, (i + 1) % 6, (i + 1) % 6 + 6, i + 6] for i in range(6)]
+    for z in 0, 45:
+        add(angle, [[5, 4, 3, 2, 1, 0], [6, 7, 8, 9, 10, 11]] + sides, z, 0)
+    m.save("tmp/flat.model")
+
+**The right answer** is one line for two 96" 2x12s, two angles that are "not a plain board", and exit code 0.
+FORMAT.md lets a face be 1/300" (0.0033") from its lowest corner to its highest. Measured from the rotated
+plane, face 9 is 0.0008" and face 24 is 0.0007", so nothing is damaged. Rotating a board never changes its
+group (rule 2), and coplanar faces count as one side. README.md's limit on coarse coordinates excuses only
+boards with a point or with faces about 0.1" across, and doesn't let them be called damaged.
+
+**The program,** run as `tmp/main cut tmp/flat.model examples/yard.csv --plan`, lists and orders only one of
+the boards. It exits 1, with `the model has 2 damaged solids`:
+
+    solid 2: damaged: face 9 isn't flat
+    solid 3: not a plain board with one straight cut at each end
+    solid 4: damaged: face 24 isn't flat
+
+Hardware is the likelier way to meet this. A sound deck with joist hangers then fails with the code that
+means that pieces may be missing, and real damage is hidden among the false reports. This is how often a
+solid was called damaged when it was rotated at random, in 1,000 or 2,000 tries each:
+
+| Solid | At 0.001" | At 0.0001" |
+|-|-|-|
+| The 2x12 above | 23% | 0 |
+| A 96" 2x6 whose top has a 1/8" border around an inlaid face | 95% | 1% |
+| The steel angle above | 30% | 0 |
+| A 4" square post sleeve with 1/8" walls | 92% | 0 |
+| A joist hanger: a U that's 1 1/2" by 7" and 0.05" thick | 98% | 0 |
+| Flashing: an L that's 4" by 2" and 0.02" thick | over 99% | 40% |
+
+For the hardware, turning it about z alone is nearly as bad. In single precision it hit 2% of the flashing
+within 1,000" of the origin, and 57% within 3,000". It wasn't seen in double precision.
+
+### For the owner to decide
+These are as the notes or the tickets say, and the first review didn't list them.
+- **Each small corner triangle buys a whole board.** Three 5/4 triangles with legs of 4", 5" and 6" are
+  rips of three widths, so they buy 24'. Two miters each would cut them all from one offcut, with no rip.
+- **A line that's missing from the lumber list now costs money quietly.** Without the 2x8, the sample's 21
+  pieces of it are `2x10 ripped to 7 1/4"`, and are ordered as 2x10. Before rips they were unrecognized.
+  A line can go missing unseen: ditto marks (`"`) in a notes column on two lines in a row are valid CSV, and
+  swallow the second line.
+- **A rip's lumber is chosen without its lengths.** A strip of 1 1/2" by 3" by 170" is left out of the plan,
+  as no 2x4 is long enough, though a 16' 2x6 would give it.
+- **A short block of a post isn't ordered,** and the exit code is 0. A 3" block of 4x4 is a slice, with the
+  reason `no lumber in the list is 3" x 3 1/2"`. So is a 5" block of 6x6.
+- **A triangle's lumber can change with its angle.** One of 2x6 with a square end is 2x6 at 45°. At 40° it's
+  2x4 with miters of 40° and 50°, as it's then within the slack of 3 1/2" across its longest side.
+- **A taper that nobody could see drops a board,** though its size may be 1/32" off. A 12' 5/4x6 that's
+  1/128" narrower at one end is "not a plain board".
+- **Finer coordinates can split a group too.** README.md names only 0.001". At 0.0001" or in single
+  precision, about 1 in 3,000 rotated boards moved by 1/16", and 1 in 600 by 0.1°.
+
+### What was tried, and held
+- 30,000 boards, posts and short blocks with miters and bevels, at each of three precisions. None changed
+  lumber. At 0.001", four posts with steep parallel cuts and 1/2" edges became unrecognized.
+- About 35,000 wedges with a short edge under 0.012", moved, reordered and triangulated. Also triangles at
+  every half degree from 10° to 60°, with their lengths typed to 1/16", 0.01", 0.001" and 0.0001".
+- Sides meshed into grids of up to 64 by 6 cells and into 200 strips, at four precisions. Boards that share
+  their points and edges with their neighbors.
+- 480 plans of 9 to 36 pieces, with angled ends, up to 100 lengths, and kerfs and trims up to 1" and 12".
+  All matched a separate exact search on feet and ties.
+- Lumber lists with bare CRs, blank rows and headings, inch marks, control characters and huge numbers, and
+  odd spellings of `--kerf`.
+- A model with a 251-byte name, a name that isn't UTF-8 or an extended attribute, a limit on file size, and
+  closed standard streams. Forty runs on 50,000 boards were sent a signal late in the run, and each left the
+  old labels or the new. The next run removed the temporary file that was left.
