@@ -1,10 +1,7 @@
 # Notes
 
 ## Open questions about the spec
-- **May pieces of different widths share a board in the plan?** Here they don't, as a board is ripped
-  once, from end to end, before it's crosscut. Crosscutting first would sometimes buy less.
-- **If a rip doesn't saw true, should another width be tried?** Here it isn't. A steep triangle is only
-  ripped to the width in its reason, which is across its longest side, or else it stays unrecognized.
+None.
 
 ## Rules that must always hold
 1. Every solid appears exactly once, in the cut list or among the unrecognized shapes.
@@ -45,7 +42,8 @@
 - A rip's width goes from the drawn size to the nearest 1/16", as a length does. The piece is then sawn by
   the same rules as any other, from lumber of that width and the listed thickness. So a strip that's
   ripped square may lie on any side.
-- A solid keeps its reason if its rip rounds to nothing, is a slice or doesn't saw true.
+- A solid keeps its reason if its rip rounds to nothing, is a slice or doesn't saw true. No other width is
+  tried, so a steep triangle is only ripped across its longest side.
 - A slice is never crosscut from its lumber, and is never rounded up into a board. It's a solid whose
   nearest length is over 1/32" less than its lumber's thickness, or is nothing at all. That length is from
   long point to long point, so a sheet 0.02" thick that crosses a 2x6 at 45° is no slice, and is 5 9/16"
