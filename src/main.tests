@@ -554,6 +554,57 @@ test "scattering and shuffling the sample deck's solids changes nothing in its p
   expect plan_report.text(planned, list, stocks) == sample_plan.utf8_lossy()
 }
 
+// ## Quotes in the lumber list
+
+const noted_yard = """
+  name,thickness,width,lengths,notes
+  4x4,3 1/2,3 1/2,8 10 12,treated
+  2x10,1 1/2,9 1/4,12 16,ditto
+  2x8,1 1/2,7 1/4,8 12 16,ditto
+  2x4,1 1/2,3 1/2,8 10 12,cedar
+  5/4x6,1,5 1/2,8 10 12 16,
+
+  """
+
+const notes_first = """
+  name,notes,thickness,width,lengths
+  4x4,treated,3 1/2,3 1/2,8 10 12
+  2x10,",1 1/2,9 1/4,12 16
+  2x8,",1 1/2,7 1/4,8 12 16
+  2x4,cedar,1 1/2,3 1/2,8 10 12
+  5/4x6,cedar,1,5 1/2,8 10 12 16
+
+  """
+
+test "ditto marks, or a note or heading of two lines, are refused" with scenarios {
+  (line, lumber_list) = each(
+    (3, noted_yard.replace("ditto", "\"")),
+    (3, copy notes_first),
+    (5, noted_yard.replace("cedar", "\"cedar,\nspecial order\"")),
+    (1, noted_yard.replace("notes", "\"yard\nnotes\"").replace("\n", "\r\n")),
+  )
+
+  options = each("", "--plan")
+  problem = "a cell can't hold a line break, so each quote has to be closed on the same line"
+  with_tool(() => {
+    expect cut_sample(options, lumber_list) == refusal("yard: line {line}: {problem}")
+    expect saved_deck() == model_of(sample.deck())
+  })
+}
+
+test "other quoted cells are read" with scenarios {
+  quoted = noted_yard
+    .replace("treated", `"treated, no. 2"`)
+    .replace("ditto", "\"\"\"\"")
+    .replace("cedar", `"16"" on center"`)
+    .replace(",\n", ",\"\"\n")
+    .replace("\n", "\r\n")
+  with_tool(() => {
+    expect cut_sample("--plan", quoted)
+      == CommandResult { stdout: after_sample_list(sample_plan.utf8_lossy()) }
+  })
+}
+
 // ## Ripped boards
 
 // The sample's list, with other rows in its table.
