@@ -74,3 +74,57 @@ test "so is a missing column or cell" {
   expect lengths_complaint(sold_head + each("2x6,1.5,5.5\n", "2x6,1.5,5.5,8,12\n"))
     == "line 3: it needs one cell for each column, with spaces between its lengths"
 }
+
+// ## No line is skipped
+
+// What somebody might type in a column that's ignored.
+table Note   | text: Str {
+  blank      | ""
+  word       | "cedar"
+  ditto      | "\""
+  inch_mark  | "16\""
+  opening    | "\"see below"
+  quoted     | "\"no. 2, 16\"\" apart\""
+  two_quotes | "\"\""
+}
+
+// The heading and three lumbers each have a note before their sizes, and one after.
+test "a list that's accepted gives the lumber on every one of its lines" (
+  notes: [(Note, Note); 4],
+  endings: [u8; 4],
+) {
+  var text = ""
+  for at, (before, after) in notes {
+    (name, sizes) = if at == 0 {
+      ("name", "thickness,width,lengths")
+    } else {
+      ("{at}", "1,{at},{at}")
+    }
+
+    ending = ["\n", "\r\n", "\n\n", "\r"][endings[at] % 4]
+    text.add("{name},{before.text},{sizes},{after.text}{ending}")
+  }
+
+  if complaint(text) == "none" {
+    expect parse(text).map(stock => (stock.name, stock.width))
+      == [("1", 64), ("2", 128), ("3", 192)]
+  }
+
+  if lengths_complaint(text) == "none" { expect parse_lengths(text) == [[1], [2], [3]] }
+}
+
+// Whatever the rest of the list then seems to say, that's the line to mend.
+test "the first cell with a line break is the one that's named" (
+  blank_lines: u8,
+  column: u8,
+  is_heading: Bool,
+  later: (Note, Note),
+) {
+  var cells: List<Text> = ["2x6", "1.5", "5.5", "8", ""]
+  cells[column % 5] = "\"a{each("\n", "\r\n", "\r")}b\""
+  above = "\n".repeat(blank_lines % 3)
+    + if is_heading { "" } else { "name,thickness,width,lengths,\n" }
+  text = "{above}{cells.join(",")}\n2x8,1.5,7.25,8,{later.0.text}\n2x4,1.5,3.5,8,{later.1.text}\n"
+  start = "line {above.count("\n") + 1}: a cell can't hold a line break"
+  expect complaint(text).starts_with(start) and lengths_complaint(text).starts_with(start)
+}
