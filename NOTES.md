@@ -21,6 +21,7 @@ None.
 10. `--plan` never changes the cut list or the labels.
 11. A solid that can be listed without a rip is never listed as ripped.
 12. A ripped piece always comes from wider lumber of its own thickness.
+13. No line of my lumber list is skipped without my being told.
 
 ## Other rules
 - Identical pieces have the same lumber, the same printed rip and length, and the same angles to 0.1°.

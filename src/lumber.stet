@@ -20,6 +20,7 @@ pub table Problem | message: Str {
   same_size       | "an earlier line has the same size, so a shape can't tell them apart"
   bad_lengths     | "lengths have to be whole feet from 1 to 100, such as 8 12 16"
   misaligned      | "it needs one cell for each column, with spaces between its lengths"
+  line_break      | "a cell can't hold a line break, so each quote has to be closed on the same line"
 }
 
 pub ListError is Shown {
@@ -67,9 +68,20 @@ pub fn parse_lengths(text: Str) -> List<List<Feet>> {
 }
 
 fn open_list(text: Str) -> csv.Reader {
+  for index, line in text.lines() {
+    if starts_broken_cell(line) { fail ListError.bad_line(index + 1, :line_break) }
+  }
+
   var reader = csv.named_reader(text, ',')
   reader.rename_columns(name => name.trim().lower_ascii())
   reader
+}
+
+// CSV lets a quoted cell run over several lines, so two ditto marks would hide a line between them.
+// A line's other mistakes are left for the reader to name.
+fn starts_broken_cell(line: Str) -> Bool {
+  rows = csv.rows(line, ',') catch e { return e.kind is :unclosed_quote }
+  rows.any(row => row.any(cell => cell.has('\r')))
 }
 
 fn read_lengths(reader: csv.Reader) -> List<Feet> {

@@ -53,7 +53,7 @@ fn left_out(omitted: [Size], list: CutList, stocks: [Stock]) -> Text {
     lines.push(["  {labels.for_group(label)}: no listed length of {name} is long enough"])
   }
 
-  // As a table, so that a name with a line break in it is shown as it is everywhere else.
+  // As a table, so that a name with a control character in it is shown as it is everywhere else.
   unicode.format_table(lines, [])
 }
 
