@@ -917,6 +917,70 @@ test "a plan buys a board for each width, even where one would be long enough" w
   })
 }
 
+// ## Coarse coordinates
+
+// Turns a shape about z and then x, and rounds its corners to 0.001".
+fn exported(shape: Shape, about_z: F64, about_x: F64) -> Shape {
+  shape
+    .rotated(vec3(0.0, 0.0, 1.0), about_z)
+    .rotated(vec3(1.0, 0.0, 0.0), about_x)
+    .map_corners(corner => corner.map(inches => (inches * 1000.0).round() / 1000.0))
+}
+
+// A 96" 2x12, whose top is a rectangle and an L. The L's inner corner is raised by `lift`.
+fn seamed_board(lift: F64) -> Shape {
+  box = slab([(0.0, 0.0), (96.0, 0.0), (96.0, 11.25), (0.0, 11.25)], 1.5)
+  seam = [vec3(96.0, 1.5, 1.5), vec3(1.5, 1.5, 1.5 + lift), vec3(1.5, 11.25, 1.5)]
+  corners = box.faces[0].reversed() + box.faces[1] + seam
+  faces: List<List<Size>> = [
+    [3, 2, 1, 0],
+    [4, 5, 8, 9, 10, 7],
+    [9, 8, 6, 10],
+    [0, 1, 5, 4],
+    [1, 2, 6, 8, 5],
+    [2, 3, 7, 10, 6],
+    [3, 0, 4, 7],
+  ]
+
+  Shape { faces: faces.map(face => face.map(at => corners[at])) }
+}
+
+test "a rotated board or steel angle with an L-shaped face isn't damaged" with scenarios {
+  section = [(0.0, 0.0), (3.0, 0.0), (3.0, 0.25), (0.25, 0.25), (0.25, 3.0), (0.0, 3.0)]
+  (seamed, angle) = (seamed_board(0.0), slab(section, 6.0).map_corners(p => vec3(p.z, p.x, p.y)))
+  stdout = """
+    Label  Qty  Lumber  Length  Left end  Right end  Solids
+    A        2  2x12    96"     square    square     1-2
+
+    Unrecognized shapes
+      solid 3: not a plain board with one straight cut at each end
+      solid 4: not a plain board with one straight cut at each end
+
+    4 solids: 2 pieces in 1 group, 2 unrecognized
+
+    """
+  with_tool(() => {
+    write_file("yard", sample_yard)
+    write_file("deck", model_of([
+      seamed,
+      exported(seamed, 30.0, 20.0),
+      angle,
+      exported(angle, 45.0, 0.0),
+    ]))
+    expect run_command("cut deck yard") == CommandResult { stdout }
+  })
+}
+
+test "that board is damaged if a corner of its L is raised 1/16\"" with scenarios {
+  with_tool(() => {
+    write_file("deck", model_of([seamed_board(0.0625), exported(seamed_board(0.0625), 30.0, 20.0)]))
+    ran = run_command("cut deck yard")
+    expect ran.exit_code == 1
+    expect printout.unrecognized_of(ran.stdout)
+      == [(1, "damaged: face 2 isn't flat"), (2, "damaged: face 9 isn't flat")]
+  })
+}
+
 // ## Any deck, against a plain tally of what went into it
 
 table Part     | lumber: Str | length: F64 {

@@ -453,6 +453,34 @@ test "a board in many slices keeps its lumber and length when it's rotated and r
   for shape in [placed, in_triangles(placed)] { expect summary(shape) == "2x6 192\"" }
 }
 
+// ## Faces of any outline
+
+test "a hanger or flashing is no plain board, however it's rotated and rounded" (motion: Motion) {
+  hanger = [
+    (0.0, 0.0),
+    (1.5, 0.0),
+    (1.5, 7.0),
+    (1.45, 7.0),
+    (1.45, 0.05),
+    (0.05, 0.05),
+    (0.05, 7.0),
+    (0.0, 7.0),
+  ]
+  flashing = [(0.0, 0.0), (4.0, 0.0), (4.0, 0.02), (0.02, 0.02), (0.02, 2.0), (0.0, 2.0)]
+  offset =
+    vec3(F64(motion.offset[0] % 3000), F64(motion.offset[1] % 3000), F64(motion.offset[2] % 3000))
+  for shape in [slab(hanger, 2.0), slab(flashing, 120.0)] {
+    placed = Motion { ..motion, offset: [0; 3] }.apply(shape).moved(offset)
+    for coarse in [
+      to_thousandths(placed),
+      placed.map_corners(corner => corner.map(inches => (inches * 1e4).round() / 1e4)),
+      placed.map_corners(corner => corner.to_f32().to_f64()),
+    ] {
+      expect finding_for(coarse) == :unrecognized(:not_a_board)
+    }
+  }
+}
+
 // ## A model of "the same board", which knows only corners
 
 // Centers the corners, tries all 24 rotations that keep the axes on the axes, and takes the least.
