@@ -481,6 +481,66 @@ test "a hanger or flashing is no plain board, however it's rotated and rounded" 
   }
 }
 
+// Its outline wanders anywhere, and then comes back beside itself, as bent sheet metal does.
+test "rotating and rounding a solid with flat faces never damages it" (seed: u32, motion: Motion) {
+  var rng = random.new(u64(seed))
+  (reach, gauge) = (F64(10).pow(3.0 * rng.float() - 1.0), F64(10).pow(-2.0 * rng.float()))
+  path = List.filled_by(2 + rng.below(12), _ => (reach * rng.float(), reach * rng.float()))
+  outline = path + path.reversed().map(((x, y)) => (x + gauge, y + gauge))
+  placed = to_thousandths(motion.apply(slab(outline, 0.02 + reach * rng.float())))
+  expect finding_for(placed) is not :unrecognized(:damaged(_))
+}
+
+table Band | runs: List<(Size, Size)> {
+  frame    | []
+  two_ls   | [(0, 2), (2, 4)]
+  u_and_i  | [(0, 3), (3, 4)]
+}
+
+// Splits a side into bands around an inlay, each of which reaches `share` of the way to its middle.
+// Returns each face's loops.
+fn in_bands(side: [Point], bands: [Band], share: F64) -> List<List<List<Point>>> {
+  middle = side[0].mix(side[2], 0.5)
+  var faces = List<List<List<Point>>>(), outer = copy side
+  for at, band in bands {
+    inner = side.map(corner => corner.mix(middle, share * F64(at + 1)))
+    if band is :frame { faces.push([outer, inner.reversed()]) }
+    for (first, last) in band.runs {
+      faces.push([(outer + outer)[first..=last] + (inner + inner)[first..=last].reversed()])
+    }
+
+    outer = inner
+  }
+
+  faces.push([outer])
+  faces
+}
+
+// So few digits can put a tenth of a degree on an end, so the angles aren't compared.
+test "a board keeps its lumber and length whatever the outlines of its faces" (
+  section: Section,
+  seed: u32,
+  motion: Motion,
+) {
+  var rng = random.new(u64(seed)), faces = List<List<List<Point>>>()
+  (thickness, width) = [(1.5, 3.5), (1.5, 5.5), (1.5, 9.25), (3.5, 3.5)][section]
+  for side in motion.apply(board(thickness, width, 96.0)).faces {
+    bands = List.filled_by([0, 1, 3, 8][rng.below(4)], _ => Band.all[rng.below(3)])
+    faces.extend(in_bands(side, bands, [0.2, 0.6, 1.0][rng.below(3)] / F64(bands.size + 1)))
+  }
+
+  var geometry = geometry_of([to_thousandths(Shape { faces: faces.flatten() })]), next = 0
+  geometry.faces.clear()
+  for loops in faces {
+    geometry.faces.push(List.filled_by(loops.size, at => next + at))
+    next += loops.size
+  }
+
+  geometry.solids[0].truncate(faces.size)
+  expect identify_all(links.check(geometry), yard()) is [:piece(piece)]
+    and (piece.stock, piece.length, piece.rip) == (section, 96 * 64, none)
+}
+
 // ## A model of "the same board", which knows only corners
 
 // Centers the corners, tries all 24 rotations that keep the axes on the axes, and takes the least.

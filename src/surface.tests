@@ -126,3 +126,43 @@ test "it never matters where a loop starts, or which way it runs" (seed: u32) {
     expect is_bent([restarted.reversed()]) == is_bent([ring])
   }
 }
+
+// The least gap between two parallel planes that hold the corners. Those planes rest on a triangle
+// and a corner, or on two edges, so they're parallel to two lines between corners.
+fn least_gap(corners: [Point]) -> F64 {
+  var lines = List<Point>(), least = F64.infinity()
+  for at, corner in corners { lines.extend(corners[..at].map(other => corner - other)) }
+  for at, line in lines {
+    for other in lines[..at] {
+      normal = line.cross(other).normalize() else continue
+      heights = corners.map(corner => corner.dot(normal)).sorted_by(height => height)
+      least = min(least, heights[heights.size - 1] - heights[0])
+    }
+  }
+
+  least
+}
+
+// A ring may be any size, down to a speck or a sliver, and may cross itself.
+fn random_ring(edit rng: random.Rng, size: Size, height: F64) -> List<Point> {
+  reaches = [0.005, 0.02, 1.5, 96.0]
+  (length, width) = (reaches[rng.below(4)], reaches[rng.below(4)])
+  List.filled_by(size, _ => vec3(length * rng.float(), width * rng.float(), height * rng.float()))
+}
+
+test "a face is bent just if no two planes 1/300\" apart hold its corners" (seed: u32) {
+  var rng = random.new(u64(seed))
+  for size in 3..8 {
+    var rings: List<List<Point>> = [random_ring(edit rng, size, 0.007)]
+    if rng.below(2) == 0 { rings.push(random_ring(edit rng, 3, 0.007)) }
+    gap = least_gap(rings.flatten())
+    expect is_bent(rings) == (gap > 1.0 / 300.0)
+    if size == 3 { continue }
+
+    // Scaling brings it to within a millionth of the limit, on either side.
+    for share in [0.999_999, 1.000_001] {
+      scaled = rings.map(ring => ring.map(corner => corner * (share / 300.0 / gap)))
+      expect is_bent(scaled) == (share > 1.0)
+    }
+  }
+}
