@@ -23,4 +23,4 @@ A solid is *damaged* unless all of these hold, but the rest of the model is stil
 - Each loop has three or more edges, and each of them ends at the point where the next one starts.
 - Its loops walk each of their edges exactly once in each direction. So the outlines all run the same
   way around, seen from outside, and holes run the other way. Either way will do.
-- Each face is flat, to 1/300" from its lowest corner to its highest.
+- Each face is flat: its corners fit between two parallel planes that are 1/300" apart.

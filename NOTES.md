@@ -22,6 +22,8 @@ None.
 11. A solid that can be listed without a rip is never listed as ripped.
 12. A ripped piece always comes from wider lumber of its own thickness.
 13. No line of my lumber list is skipped without my being told.
+14. Moving or rotating a sound solid with flat faces, and rounding its corners to 0.001", never makes it
+    damaged.
 
 ## Other rules
 - Identical pieces have the same lumber, the same printed rip and length, and the same angles to 0.1°.

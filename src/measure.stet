@@ -7,6 +7,7 @@ import ./drafting { Slope }
 import ./model { Point }
 import ./precision { nearest, rounded, tolerance }
 import ./sawing { Block, Tip }
+import ./spans { Span, span_of }
 import ./surface { Face }
 
 // Four sides and two ends.
@@ -33,9 +34,6 @@ fn Plane.anchor(self) -> Point { @face.corners[0] }
 
 // Right-handed axes for a board on the saw.
 data Axes { rightward: Point, backward: Point, upward: Point }
-
-// Where a solid begins and ends in one direction.
-data Span { direction: Point, low: Point, high: Point }
 
 // Tries each plane as the top, with each other as the back edge. Returns nothing if it's no board.
 pub fn readings_of(faces: [Face]) -> List<Reading> {
@@ -93,7 +91,7 @@ fn coplanar_with(faces: [Face], first: Size) -> List<Size>? {
   var found: List<Size> = [first], is_found = List.filled_by(faces.size, at => at == first)
   for _ in 0..max_rounds {
     (patch, count) = (as_one(faces, found), found.size)
-    (middle, normal) = (patch.middle(), try patch.normal())
+    (middle, normal) = (patch.middle(), try patch.truest_normal())
     for at, face in faces {
       if is_found[at] or not face.lies_on(middle, normal) { continue }
       is_found[at] = true
@@ -165,24 +163,6 @@ fn volume_within(faces: [Face]) -> F64 {
   }
 
   volume.abs()
-}
-
-fn span_of(corners: [Point], direction: Point) -> Span {
-  var span = Span { direction, low: corners[0], high: corners[0] }, least = 0.0, most = 0.0
-  for corner in corners {
-    height = (corner - corners[0]).dot(direction)
-    if height < least { (span.low, least) = (corner, height) }
-    if height > most { (span.high, most) = (corner, height) }
-  }
-
-  span
-}
-
-fn Span.size(self) -> F64 { (@high - @low).dot(@direction) }
-
-// Slides a point along the span, to halfway between its ends.
-fn Span.centered(self, point: Point) -> Point {
-  point + @direction * ((@low - point).dot(@direction) + @size() / 2.0)
 }
 
 fn is_side(plane: Plane, span: Span) -> Bool {

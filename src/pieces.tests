@@ -516,6 +516,19 @@ fn in_bands(side: [Point], bands: [Band], share: F64) -> List<List<List<Point>>>
   faces
 }
 
+// Takes each face's loops.
+fn finding_when_rounded(faces: [List<List<Point>>]) -> Finding {
+  var geometry = geometry_of([to_thousandths(Shape { faces: faces.flatten() })]), next = 0
+  geometry.faces.clear()
+  for loops in faces {
+    geometry.faces.push(List.filled_by(loops.size, at => next + at))
+    next += loops.size
+  }
+
+  geometry.solids[0].truncate(faces.size)
+  identify_all(links.check(geometry), yard())[0]
+}
+
 // So few digits can put a tenth of a degree on an end, so the angles aren't compared.
 test "a board keeps its lumber and length whatever the outlines of its faces" (
   section: Section,
@@ -529,16 +542,18 @@ test "a board keeps its lumber and length whatever the outlines of its faces" (
     faces.extend(in_bands(side, bands, [0.2, 0.6, 1.0][rng.below(3)] / F64(bands.size + 1)))
   }
 
-  var geometry = geometry_of([to_thousandths(Shape { faces: faces.flatten() })]), next = 0
-  geometry.faces.clear()
-  for loops in faces {
-    geometry.faces.push(List.filled_by(loops.size, at => next + at))
-    next += loops.size
-  }
-
-  geometry.solids[0].truncate(faces.size)
-  expect identify_all(links.check(geometry), yard()) is [:piece(piece)]
+  expect finding_when_rounded(faces) is :piece(piece)
     and (piece.stock, piece.length, piece.rip) == (section, 96 * 64, none)
+}
+
+test "so does one whose largest faces are thin frames or Ls" {
+  bands = List.filled(20, each(Band.all))
+  for degrees in 0..90 by 3 {
+    placed = board(1.5, 5.5, 96.0).rotated(vec3(1.0, 2.0, 3.0), F64(degrees))
+    faces = placed.faces.flat_map(side => in_bands(side, bands, 1.0 / 21.0))
+    expect finding_when_rounded(faces) is :piece(piece)
+      and (piece.stock, piece.length, piece.rip) == (1, 96 * 64, none)
+  }
 }
 
 // ## A model of "the same board", which knows only corners

@@ -1,9 +1,11 @@
 // Follows one solid's links down to its corners, and checks that they make a closed surface.
 import graph
 import extra/space
+import ./flatness
 import ./links { Linked }
 import ./model { Geometry, Link, Point, Step }
 import ./precision { tolerance }
+import ./spans { span_of }
 
 pub data Face {
   corners: List<Point>,  // These include the corners of any holes.
@@ -94,11 +96,9 @@ pub fn center_of(linked: Linked, solid: Size) -> Point? {
   space.Bounds.from_points(steps.map(step => geometry.points[ends_of(geometry, step).0])).center()
 }
 
-pub fn Face.normal(self) -> Point? { normal_to(@area) }
-
 // Returns none for a sliver, which is too thin to face any particular way.
-fn normal_to(area: Point) -> Point? {
-  if area.length() < tolerance * tolerance { none } else { area.normalize() }
+pub fn Face.normal(self) -> Point? {
+  if @area.length() < tolerance * tolerance { none } else { @area.normalize() }
 }
 
 // The average of the corners.
@@ -112,25 +112,26 @@ pub fn Face.lies_on(self, anchor: Point, normal: Point) -> Bool {
   @corners.all(corner => (corner - anchor).dot(normal).abs() <= tolerance)
 }
 
-// Returns true if the highest corner is within the tolerance of the lowest.
+// Returns true if the corners fit between two parallel planes that are the tolerance apart. For
+// most faces, the normal shows that quickly.
 pub fn Face.is_flat(self) -> Bool {
-  // Corners that are all in a line have no normal of either kind.
-  normal = @normal() else normal_through(@corners) else return true
-  var lowest = 0.0, highest = 0.0
-  for corner in @corners {
-    height = (corner - @corners[0]).dot(normal)
-    (lowest, highest) = (min(lowest, height), max(highest, height))
-  }
-
-  highest - lowest <= tolerance
+  (@normal() is some(normal) and span_of(@corners, normal).size() <= tolerance)
+    or flatness.fits_between_planes(@corners)
 }
 
-// Takes three corners that are far apart. A wide face has no area if its loops cancel each other.
+// Rounded corners tilt the normal of a face that has little area for its reach, such as an L or a
+// frame. Three corners that are far apart then give a truer one, which may point either way.
+pub fn Face.truest_normal(self) -> Point? {
+  normal = try @normal()
+  other = normal_through(@corners) else return normal
+  if span_of(@corners, other).size() < span_of(@corners, normal).size() { other } else { normal }
+}
+
 fn normal_through(corners: [Point]) -> Point? {
   spokes = corners.map(corner => corner - corners[0])
   longest = try spokes.max_by(spoke => spoke.length())
-  areas = spokes.map(spoke => longest.cross(spoke) / 2.0)
-  normal_to(try areas.max_by(area => area.length()))
+  areas = spokes.map(spoke => longest.cross(spoke))
+  (try areas.max_by(area => area.length())).normalize()
 }
 
 fn trace_face(geometry: Geometry, index: Link) -> Face {
