@@ -981,6 +981,18 @@ test "that board is damaged if a corner of its L is raised 1/16\"" with scenario
   })
 }
 
+test "a rotated triangle of 2x12 shares its twin's line, and isn't a rip of 2x4" with scenarios {
+  triangle = slab([(0.0, 0.0), (2.0, 0.0), (0.0, 11.25)], 1.5)
+  with_tool(() => {
+    write_file("yard", sample_yard)
+    write_file("deck", model_of([triangle, exported(triangle, 50.0, 35.0)]))
+    ran = run_command("cut deck yard --plan")
+    expect ran.exit_code == 0
+    expect ran.stdout.lines()[1] == "A        2  2x12    2\"      square    miter 10.1° back  1-2"
+    expect ran.stdout.contains("\n\nLumber  Buy  Length\n2x12      1  12'\n\n")
+  })
+}
+
 // ## Any deck, against a plain tally of what went into it
 
 table Part     | lumber: Str | length: F64 {
