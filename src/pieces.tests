@@ -556,6 +556,83 @@ test "so does one whose largest faces are thin frames or Ls" {
   }
 }
 
+// ## Rounded corners never make a rip
+
+// Thin lumber gives a short piece more ways to be ripped.
+const mixed_yard = """
+  name,thickness,width
+  4x4,3.5,3.5
+  4x6,3.5,5.5
+  2x12,1.5,11.25
+  2x10,1.5,9.25
+  2x4,1.5,3.5
+  5/4x6,1,5.5
+  1x12,0.75,11.25
+  lattice,0.25,5.5
+  """
+
+// The shape is linked first, since rounding may merge two of its corners.
+fn findings_when_exported(shape: Shape, list: [Stock], edit rng: random.Rng) -> List<Finding> {
+  var geometry = geometry_of([shape])
+  drawn = Shape { faces: [geometry.points] }
+  List.filled_by(10, _ => {
+    axis = vec3(rng.float() - 0.5, rng.float() - 0.5, rng.float() - 0.5)
+    placed = drawn.rotated(axis, rng.float() * 360.0).moved(axis * 1000.0)
+    geometry.points = to_thousandths(placed).faces[0]
+    identify_all(links.check(geometry), list)[0]
+  })
+}
+
+fn random_angle(edit rng: random.Rng) -> F64 {
+  [0.0, 15.0, 75.0][rng.below(3)] * (2.0 * rng.float() - 1.0)
+}
+
+// Its ends often meet or are parallel, and its shortest edge is anything from nothing to 10".
+fn random_short_board(edit rng: random.Rng, thickness: F64, width: F64) -> Shape {
+  bevels = F64(rng.below(2))
+  left = sawn(random_angle(edit rng), bevels * random_angle(edit rng))
+  edge = F64(10).pow(3.0 * rng.float() - 2.0)
+  match rng.below(3) {
+    0 => {
+      base = 0.2 + rng.float() * width
+      slab([(0.0, 0.0), (base, 0.0), (left.back * width, width)], thickness)
+    }
+    1 => board(thickness, width, edge, left, Slope { back: -left.back, top: -left.top })
+    else => {
+      right = sawn(random_angle(edit rng), bevels * random_angle(edit rng))
+      taper = (left.back + right.back).abs() * width + (left.top + right.top).abs() * thickness
+      board(thickness, width, edge * F64(rng.below(2)) + 0.001 + taper / 2.0, left, right)
+    }
+  }
+}
+
+test "a full-width piece is never ripped once it's rotated and rounded" (seed: u32) {
+  var rng = random.new(u64(seed))
+  list = lumber.parse(mixed_yard)
+  for stock in list {
+    shape = random_short_board(edit rng, F64(stock.thickness) / 64.0, F64(stock.width) / 64.0)
+    [:piece(drawn)] = identify_all(links.check(geometry_of([shape])), list) else continue
+    if drawn.rip is not none { continue }
+    for found in findings_when_exported(shape, list, edit rng) {
+      expect not (found is :piece(piece) and piece.rip is not none)
+    }
+  }
+}
+
+test "a triangle with a miter of up to 60° keeps its lumber once it's rotated and rounded" (
+  seed: u32,
+) {
+  var rng = random.new(u64(seed))
+  width = [3.5, 5.5, 9.25, 11.25][rng.below(4)]
+  list = lumber.parse("name,thickness,width\nany,1.5,{width}\n")
+  for longest in [2.5, width * 1.73] {
+    shape = slab([(0.0, 0.0), (random_size(edit rng, 1.5, longest), 0.0), (0.0, width)], 1.5)
+    for found in findings_when_exported(shape, list, edit rng) {
+      expect found is :piece(piece) and piece.rip is none
+    }
+  }
+}
+
 // ## A model of "the same board", which knows only corners
 
 // Centers the corners, tries all 24 rotations that keep the axes on the axes, and takes the least.
