@@ -24,6 +24,7 @@ None.
 13. No line of my lumber list is skipped without my being told.
 14. Moving or rotating a sound solid with flat faces, and rounding its corners to 0.001", never makes it
     damaged.
+15. Doing that to a full-width piece that's drawn at its lumber's size never makes it a rip.
 
 ## Other rules
 - Identical pieces have the same lumber, the same printed rip and length, and the same angles to 0.1°.
@@ -47,12 +48,13 @@ None.
   ripped square may lie on any side.
 - A solid keeps its reason if its rip rounds to nothing, is a slice or doesn't saw true. No other width is
   tried, so a steep triangle is only ripped across its longest side.
+- A solid also keeps its reason if rounding a full-width piece's corners to 0.001" could have given it,
+  however exact its own are. That takes a slanted sliver, or a slice that's very nearly a board.
 - A slice is never crosscut from its lumber, and is never rounded up into a board. It's a solid whose
   nearest length is over 1/32" less than its lumber's thickness, or is nothing at all. That length is from
   long point to long point, so a sheet 0.02" thick that crosses a 2x6 at 45° is no slice, and is 5 9/16"
   of 2x6. Thinner lumber may still give it, so a 1" slice of 4x4 is 3 1/2" of `5/4x6 ripped to 3 1/2"`.
-- A triangle whose corners were rounded to 0.001" after it was rotated is unrecognized if its ends then
-  seem to cross. So is one in 1/64" lumber whose length rounds to nothing.
+- A triangle in 1/64" lumber is unrecognized if its length rounds to nothing.
 - A board with a notch, a hole, a beveled or tapered rip, or two cuts on one end isn't a plain board, and
   is unrecognized.
 - Sizes go to the nearest 64th of an inch. The closest lumber wins, judged by the size that's farther

@@ -5,7 +5,7 @@
 import ./cuts { Angle, Cuts, End }
 import ./drafting { Slope }
 import ./model { Point }
-import ./precision { nearest, rounded, tolerance }
+import ./precision { nearest, rounded, rounding_error, tolerance }
 import ./sawing { Block, Tip }
 import ./spans { Span, span_of }
 import ./surface { Face }
@@ -31,6 +31,8 @@ pub data Reading {
 data Plane { face: Face, normal: Point }
 
 fn Plane.anchor(self) -> Point { @face.corners[0] }
+
+fn Plane.area(self) -> F64 { @face.area.length() }
 
 // Right-handed axes for a board on the saw.
 data Axes { rightward: Point, backward: Point, upward: Point }
@@ -115,15 +117,12 @@ fn as_one(faces: [Face], positions: [Size]) -> Face {
 }
 
 fn read_as(planes: [Plane], corners: [Point], volume: F64, top: Plane, back: Plane) -> Reading? {
-  // This rules out planes that are parallel, and so meet in no line. `is_side` is the exact test.
-  if top.normal.dot(back.normal).abs() > 0.5 { return none }
-
-  rightward = try back.normal.cross(top.normal).normalize()
-  axes = Axes { rightward, backward: top.normal.cross(rightward), upward: top.normal }
+  axes = try axes_of(top, back)
   (width, thickness) = (span_of(corners, axes.backward), span_of(corners, axes.upward))
   if not is_side(back, width) or not is_side(top, thickness) { return none }
 
   // A side can be missing, as it is where two miters meet in a point, but an end can't.
+  rightward = axes.rightward
   ends = planes.filter(plane => not is_side(plane, width) and not is_side(plane, thickness))
   [left, right] = ends.sorted_by(plane => plane.normal.dot(rightward)) else return none
   if not (left.normal.dot(rightward) < 0.0 < right.normal.dot(rightward)) { return none }
@@ -139,7 +138,10 @@ fn read_as(planes: [Plane], corners: [Point], volume: F64, top: Plane, back: Pla
   }
 
   // Ends that meet inside the board have cut off one of its long edges, and maybe a long point.
-  if not drawn.ends_stay_apart(tolerance) { return none }
+  // Rounding can make those of a sharp point seem to, but then each edge still has a corner.
+  has_edges = drawn.ends_stay_apart(tolerance)
+    or (drawn.center_line() > tolerance and has_corner_on_each_edge(corners, width, thickness))
+  if not has_edges { return none }
 
   // A surface that stays on these planes wraps the block a whole number of times. A paper-thin
   // sleeve wraps it none, and two boards in one place wrap it twice.
@@ -155,6 +157,23 @@ fn read_as(planes: [Plane], corners: [Point], volume: F64, top: Plane, back: Pla
   }
 }
 
+fn axes_of(top: Plane, back: Plane) -> Axes? {
+  // This rules out planes that are parallel, and so meet in no line. `is_side` is the exact test.
+  if top.normal.dot(back.normal).abs() > 0.5 { return none }
+
+  rightward = try back.normal.cross(top.normal).normalize()
+  Axes { rightward, backward: top.normal.cross(rightward), upward: top.normal }
+}
+
+fn has_corner_on_each_edge(corners: [Point], width: Span, thickness: Span) -> Bool {
+  [width.low, width.high].all(side => {
+    on_side = corners.filter(corner => (corner - side).dot(width.direction).abs() <= tolerance)
+    [thickness.low, thickness.high].all(face => {
+      on_side.any(corner => (corner - face).dot(thickness.direction).abs() <= tolerance)
+    })
+  })
+}
+
 // Adds up the pyramids from one corner to each face, whichever way those are wound.
 fn volume_within(faces: [Face]) -> F64 {
   var volume = 0.0
@@ -165,8 +184,9 @@ fn volume_within(faces: [Face]) -> F64 {
   volume.abs()
 }
 
-fn is_side(plane: Plane, span: Span) -> Bool {
-  plane.face.lies_on(span.low, span.direction) or plane.face.lies_on(span.high, span.direction)
+fn is_side(plane: Plane, span: Span, margin: F64 = tolerance) -> Bool {
+  plane.face.lies_on(span.low, span.direction, margin)
+    or plane.face.lies_on(span.high, span.direction, margin)
 }
 
 fn tip_of(end: Plane, axes: Axes, middle: Point) -> Tip {
@@ -187,3 +207,58 @@ fn saw_settings(end: Plane, axes: Axes) -> End {
 }
 
 fn angle_of(rise: F64, run: F64) -> Angle { nearest(rise.atan2(run).to_degrees() * 10.0) }
+
+// ## What a solid may have been, before its corners were rounded to 0.001"
+
+// The limits of a board's sizes, in 64ths. They're rounded as a reading's are.
+pub data RoughReading { thinnest: Int, thickest: Int, narrowest: Int, widest: Int, longest: Int }
+
+// Rounding tilts a small side, which can hide a reading or put its sizes out. These allow for that.
+pub fn rough_readings_of(faces: [Face]) -> List<RoughReading> {
+  corners = faces.flat_map(face => face.corners)
+  planes = outward_planes(faces, corners) else return []
+
+  // Of two opposite sides, the larger is tilted less, so the smaller has nothing to add.
+  guides = planes.filter(plane => not planes.any(other => {
+    other.area() > plane.area() and is_side(plane, span_of(corners, other.normal))
+  }))
+
+  var readings = List<RoughReading>()
+  for top in guides {
+    for back in guides {
+      if read_roughly(planes, corners, top, back) is some(reading) { readings.push_unique(reading) }
+    }
+  }
+
+  readings
+}
+
+fn read_roughly(planes: [Plane], corners: [Point], top: Plane, back: Plane) -> RoughReading? {
+  axes = try axes_of(top, back)
+  (across, upright) = (span_of(corners, axes.backward), span_of(corners, axes.upward))
+  (length, width, thickness) =
+    (span_of(corners, axes.rightward).size(), across.size(), upright.size())
+
+  // How far the axes may be turned about the thickness, the width and the length, in radians.
+  yaw = rounding_error * thickness / back.area()
+  pitch = rounding_error * width / top.area()
+  roll = rounding_error * length / top.area()
+
+  ends = planes.count(plane => {
+    not is_side(plane, across, tolerance + roll * thickness)
+      and not is_side(plane, upright, tolerance + pitch * length)
+  })
+
+  if ends > 2 { return none }
+
+  thickness_error = rounding_error + pitch * length
+  width_error = rounding_error + yaw * length + roll * thickness
+  length_error = rounding_error + yaw * width + pitch * thickness
+  RoughReading {
+    thinnest: nearest((thickness - thickness_error) * 64.0),
+    thickest: nearest((thickness + thickness_error) * 64.0),
+    narrowest: nearest((width - width_error) * 64.0),
+    widest: nearest((width + width_error) * 64.0),
+    longest: nearest((length + length_error) * 16.0) * 4,
+  }
+}

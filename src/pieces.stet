@@ -6,7 +6,7 @@ import ./links { Linked }
 import ./lumber { Stock }
 import ./measure { Reading }
 import ./sawing
-import ./surface { Damage }
+import ./surface { Damage, Face }
 
 // Lengths are listed in 16ths of an inch, and held in 64ths.
 const sixteenth = 4
@@ -106,9 +106,15 @@ fn identify(linked: Linked, solid: Size, list: [Stock]) -> Finding {
       and lumber.is_best_to_rip(list, piece.stock, thickness, max(width, ripped))
   }
 
-  // A solid that's left with no lumber has none to be ripped from, or its rip doesn't saw true.
+  // Nor is a solid ripped if it may be a full-width piece whose corners were rounded.
+  claim if result is :piece(piece) and piece.rip is not none {
+    not may_be_full_width(surface.faces_of(linked, solid), list)
+  }
+
+  // Any other that's left with no lumber has none to be ripped from, or its rip doesn't saw true.
   claim if result is :unrecognized(:no_lumber(_, _)) {
-    not can_rip_and_saw(measure.readings_of(surface.faces_of(linked, solid)), list)
+    may_be_full_width(surface.faces_of(linked, solid), list)
+      or not can_rip_and_saw(measure.readings_of(surface.faces_of(linked, solid)), list)
   }
 
   faces = surface.faces_of(linked, solid) catch damage { return :unrecognized(:damaged(damage)) }
@@ -118,7 +124,10 @@ fn identify(linked: Linked, solid: Size, list: [Stock]) -> Finding {
   if crosscut(readings, list) is some(piece) { return :piece(piece) }
 
   reason = why_unmatched(readings, list)
-  if reason is :no_lumber(_, _) and rip(readings, list) is some(piece) { return :piece(piece) }
+  if reason is :no_lumber(_, _) and rip(readings, list) is some(piece) {
+    if not may_be_full_width(faces, list) { return :piece(piece) }
+  }
+
   :unrecognized(reason)
 }
 
@@ -197,6 +206,15 @@ fn rip(readings: [Reading], list: [Stock]) -> Piece? {
   stock = try lumber.find_wider(list, section.thickness, max(section.width, section.rip))
   piece = try crosscut(readings, [Stock { ..list[stock], width: section.rip }])
   Piece(stock, piece.length, piece.cuts, section.rip)
+}
+
+// Returns true if a piece of some lumber could look like this, once its corners were rounded.
+fn may_be_full_width(faces: [Face], list: [Stock]) -> Bool {
+  measure.rough_readings_of(faces).any(rough => list.any(stock => {
+    rough.thinnest <= stock.thickness <= rough.thickest
+      and rough.narrowest <= stock.width <= rough.widest
+      and not is_slice(rough.longest, stock.thickness)
+  }))
 }
 
 // The longest reading that matches the list wins. A square post has a reading for each side that it

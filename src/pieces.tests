@@ -619,6 +619,32 @@ test "a full-width piece is never ripped once it's rotated and rounded" (seed: u
   }
 }
 
+// Their sides are so small that rounding may put the first one's width out by an inch, and may
+// leave the second with only its other reading, as a rip of lattice.
+test "nor is a slanted sheet, or a thin slant of a post" {
+  var rng = random.new(1)
+  (thickness, width, edge) = each((1.5, 9.25, 0.011), (3.5, 5.5, 0.45))
+  shape = board(thickness, width, edge, sawn(56.0, 0.0), sawn(-56.0, 0.0))
+  for _ in 0..30 {
+    for found in findings_when_exported(shape, lumber.parse(mixed_yard), edit rng) {
+      expect not (found is :piece(piece) and piece.rip is not none)
+    }
+  }
+}
+
+test "a rip that's only nearly a full-width piece is still ripped" {
+  var rng = random.new(1)
+  shape = each(
+    board(1.5, 4.0, 9.25, right: sawn(0.3, 0.0)),
+    slab([(0.0, 0.0), (10.0, 0.0), (0.02, 9.1875), (0.0, 9.1875)], 1.5),
+    board(1.5, 9.1875, 2.0, sawn(45.0, 10.0), sawn(-45.0, -10.0)),
+  )
+
+  for found in [finding_for(shape)] + findings_when_exported(shape, yard(), edit rng) {
+    expect found is :piece(piece) and piece.rip is not none
+  }
+}
+
 test "a triangle with a miter of up to 60° keeps its lumber once it's rotated and rounded" (
   seed: u32,
 ) {

@@ -97,16 +97,17 @@ fn Tip.farthest_of(self, outline: [(F64, F64)]) -> F64 {
   reaches.max_by(reach => reach) else panic("the ends stay apart, so some wood is left")
 }
 
-pub fn Block.volume(self) -> F64 { @thickness * @width * (@left.reach + @right.reach) }
+pub fn Block.center_line(self) -> F64 { @left.reach + @right.reach }
+
+pub fn Block.volume(self) -> F64 { @thickness * @width * @center_line() }
 
 // Returns true if there's wood between the ends, except within `margin` of a long edge.
 pub fn Block.ends_stay_apart(self, margin: F64) -> Bool {
-  center_line = @left.reach + @right.reach
   taper = Slope {
     back: @left.slope.back + @right.slope.back,
     top: @left.slope.top + @right.slope.top,
   }
 
-  shortest_edge = center_line - overhang_of(taper, @thickness, @width)
-  center_line > tolerance and shortest_edge >= -margin * taper.back.hypot(taper.top)
+  shortest_edge = @center_line() - overhang_of(taper, @thickness, @width)
+  @center_line() > tolerance and shortest_edge >= -margin * taper.back.hypot(taper.top)
 }

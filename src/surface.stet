@@ -108,8 +108,8 @@ pub fn Face.middle(self) -> Point {
   @corners[0] + total / F64(@corners.size)
 }
 
-pub fn Face.lies_on(self, anchor: Point, normal: Point) -> Bool {
-  @corners.all(corner => (corner - anchor).dot(normal).abs() <= tolerance)
+pub fn Face.lies_on(self, anchor: Point, normal: Point, margin: F64 = tolerance) -> Bool {
+  @corners.all(corner => (corner - anchor).dot(normal).abs() <= margin)
 }
 
 // Returns true if the corners fit between two parallel planes that are the tolerance apart. For
