@@ -889,6 +889,44 @@ test "a block is only ripped if it has to be, and a strip is never ripped thinne
   })
 }
 
+// A piece that's `length` from long point to long point, with these miters toward each other.
+fn short_piece(thickness: F64, width: F64, length: F64, left: F64, right: F64) -> Shape {
+  (near, far) = (sawn(left, 0.0), sawn(right, 0.0))
+  board(thickness, width, length - (near.back + far.back) * width / 2.0, near, far)
+}
+
+test "a mitered piece is ripped even if it's wider than it's long" with scenarios {
+  stdout = """
+    Label  Qty  Lumber                  Length  Left end        Right end       Solids
+    A        1  2x10 ripped to 8"       6"      miter 15° back  miter 15° back  3
+    B        1  5/4x6 ripped to 4 1/2"  4"      square          miter 30° back  1
+    C        1  5/4x6 ripped to 4"      4 1/2"  square          square          6
+    D        1  5/4x6 ripped to 3 1/4"  3"      square          miter 30° back  2
+
+    Lay each board on a wide face. Lengths run from long point to long point, and angles are
+    saw settings. Front, back, top and bottom say where the long point of the cut is.
+
+    Unrecognized shapes
+      solid 4: not a plain board with one straight cut at each end
+      solid 5: not a plain board with one straight cut at each end
+
+    6 solids: 4 pieces in 4 groups, 2 unrecognized
+
+    """
+  with_tool(() => {
+    write_file("yard", sample_yard)
+    write_file("deck", model_of([
+      short_piece(1.0, 4.5, 4.0, 0.0, 30.0),
+      short_piece(1.0, 3.25, 3.0, 0.0, 30.0),
+      short_piece(1.5, 8.0, 6.0, 15.0, 15.0),
+      short_piece(1.0, 6.0, 4.0, 0.0, 30.0),
+      slab([(0.0, 0.0), (133.0, 0.0), (133.0, 3.0), (0.0, 3.5)], 1.0),
+      board(1.0, 4.5, 4.0),
+    ]))
+    expect run_command("cut deck yard") == CommandResult { stdout }
+  })
+}
+
 test "a plan buys a board for each width, even where one would be long enough" with scenarios {
   stdout = """
     Label  Qty  Lumber                  Length  Left end  Right end  Solids
