@@ -4,6 +4,7 @@ import ./cuts { End }
 import ./drafting { Shape, Slope, board, geometry_of, prism, sawn, slab }
 import ./links
 import ./model { Point }
+import ./spans
 
 fn yard() -> List<Stock> {
   lumber.parse("name,thickness,width\n2x4,1.5,3.5\n2x6,1.5,5.5\n2x10,1.5,9.25\n4x4,3.5,3.5\n")
@@ -609,10 +610,14 @@ fn random_short_board(edit rng: random.Rng, thickness: F64, width: F64) -> Shape
 test "a full-width piece is never ripped once it's rotated and rounded" (seed: u32) {
   var rng = random.new(u64(seed))
   list = lumber.parse(mixed_yard)
-  for stock in list {
-    shape = random_short_board(edit rng, F64(stock.thickness) / 64.0, F64(stock.width) / 64.0)
+  for at, stock in list {
+    (thickness, width) = (F64(stock.thickness) / 64.0, F64(stock.width) / 64.0)
+    shape = random_short_board(edit rng, thickness, width)
     [:piece(drawn)] = identify_all(links.check(geometry_of([shape])), list) else continue
-    if drawn.rip is not none { continue }
+
+    // A slice may happen to pass for thinner lumber, but it isn't drawn at that lumber's size.
+    length = spans.span_of(shape.faces.flatten(), vec3(1.0, 0.0, 0.0)).size()
+    if drawn.rip is not none or (drawn.stock != at and length < thickness) { continue }
     for found in findings_when_exported(shape, list, edit rng) {
       expect not (found is :piece(piece) and piece.rip is not none)
     }
