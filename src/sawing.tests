@@ -190,6 +190,19 @@ test "a strip of any width is listed up to 60°, and comes out right once it's r
   }
 }
 
+// Its shortest edge is as long as it's thick, so it's no slice.
+test "a short strip is listed up to 45°, even if it's wider than it's long" (seed: u32) {
+  var rng = random.new(u64(seed))
+  for steepest in [10.0, 30.0, 45.0] {
+    (_, thickness, width) = yard[rng.below(yard.size)]
+    ripped = thickness + rng.float() * (width - thickness)
+    shortest_edge = thickness + rng.float() * ripped
+    design = with_random_ends(edit rng, thickness, ripped, steepest, shortest_edge)
+    line = line_for(design) else panic("it's a plain board")
+    expect miss(design, line) <= 1.0 / 8.0 and not cuts_cross(line)
+  }
+}
+
 test "a strip that's steep, short or pointed comes out right if it's listed" (seed: u32) {
   var rng = random.new(u64(seed))
   for steepest in [30.0, 75.0, 89.9] {
