@@ -42,7 +42,9 @@ None.
   9 1/4" strip that's ripped to 2" is 2" of 2x10.
 - A solid whose reason would be `no lumber in the list is T x W` is ripped, if some lumber is wider than
   W and within 1/32" of T, the smaller size. The narrowest wins, then the closest thickness, and then the
-  earlier line. No other solid is ripped.
+  earlier line.
+- So is one that's "not a plain board" only because it's wider than it's long. It's measured along the
+  longest direction in which it has one straight cut at each end. No other solid is ripped.
 - A rip's width goes from the drawn size to the nearest 1/16", as a length does. The piece is then sawn by
   the same rules as any other, from lumber of that width and the listed thickness. So a strip that's
   ripped square may lie on any side.

@@ -99,11 +99,18 @@ fn identify(linked: Linked, solid: Size, list: [Stock]) -> Finding {
     }
   }
 
-  // Only a solid whose reason would be no lumber is ripped, and from the best for those sizes.
+  // A solid is only ripped if its reason would be no lumber, or if it's wider than it's long. It's
+  // ripped from the best lumber for its sizes.
   claim if result is :piece(piece) and piece.rip is some(ripped) {
-    why_unmatched(measure.readings_of(surface.faces_of(linked, solid)), list)
-        is :no_lumber(thickness, width)
-      and lumber.is_best_to_rip(list, piece.stock, thickness, max(width, ripped))
+    readings = measure.readings_of(surface.faces_of(linked, solid))
+    match why_unmatched(readings, list) {
+      :no_lumber(thickness, width) =>
+        lumber.is_best_to_rip(list, piece.stock, thickness, max(width, ripped))
+      :not_a_board => longest_reading(readings) is some(section)
+        and section.width > section.length
+        and lumber.is_best_to_rip(list, piece.stock, section.thickness, max(section.width, ripped))
+      else => false
+    }
   }
 
   // Nor is a solid ripped if it may be a full-width piece whose corners were rounded.
@@ -111,8 +118,11 @@ fn identify(linked: Linked, solid: Size, list: [Stock]) -> Finding {
     not may_be_full_width(surface.faces_of(linked, solid), list)
   }
 
-  // Any other that's left with no lumber has none to be ripped from, or its rip doesn't saw true.
-  claim if result is :unrecognized(:no_lumber(_, _)) {
+  // Any other single shell that's left with no lumber, or as no board, has none to be ripped from,
+  // or its rip doesn't saw true.
+  claim if result is :unrecognized(reason)
+      and (reason is :no_lumber(_, _)
+        or (reason is :not_a_board and surface.shell_count(linked, solid) == 1)) {
     may_be_full_width(surface.faces_of(linked, solid), list)
       or not can_rip_and_saw(measure.readings_of(surface.faces_of(linked, solid)), list)
   }
@@ -124,7 +134,7 @@ fn identify(linked: Linked, solid: Size, list: [Stock]) -> Finding {
   if crosscut(readings, list) is some(piece) { return :piece(piece) }
 
   reason = why_unmatched(readings, list)
-  if reason is :no_lumber(_, _) and rip(readings, list) is some(piece) {
+  if reason is not :lost_in_rounding and rip(readings, list) is some(piece) {
     if not may_be_full_width(faces, list) { return :piece(piece) }
   }
 
@@ -250,14 +260,29 @@ fn is_slice(length: Size, thickness: Size) -> Bool {
 fn why_unmatched(readings: [Reading], list: [Stock]) -> Reason {
   if readings.any(reading => stock_for(reading, list) is not none) { return :lost_in_rounding }
 
+  // The sizes of one that's wider than it's long may mean nothing, as across a tapered board.
   longest = longest_reading(readings) else return :not_a_board
-  :no_lumber(longest.thickness, longest.width)
+  if is_lengthwise(longest) { :no_lumber(longest.thickness, longest.width) } else { :not_a_board }
 }
 
-// A solid that's no lumber is measured along its long direction, lying on a wide face. Two sides
-// may be the same in 64ths but not in 16ths, and then the larger is still its width.
+// A solid that's no lumber is measured along its long direction, lying on a wide face. It's only
+// wider than it's long if it can't be read any other way. Two sides may be the same in 64ths but
+// not in 16ths, and then the larger is still its width.
 fn longest_reading(readings: [Reading]) -> Reading? {
-  lengthwise =
-    readings.filter(each => 0 < each.thickness <= each.width <= each.length + lumber.slack)
-  lengthwise.min_by(each => (-each.length, each.thickness, each.width, -each.rip))
+  claim (result is none) == every reading in readings { not lies_flat(reading) }
+  claim if result is some(chosen) {
+    every other in readings {
+      if lies_flat(other) and (is_lengthwise(other) or not is_lengthwise(chosen)) {
+        is_lengthwise(other) == is_lengthwise(chosen) and other.length <= chosen.length
+      }
+    }
+  }
+
+  readings.filter(each => lies_flat(each)).min_by(each => {
+    (not is_lengthwise(each), -each.length, each.thickness, each.width, -each.rip)
+  })
 }
+
+fn lies_flat(reading: Reading) -> Bool { 0 < reading.thickness <= reading.width }
+
+fn is_lengthwise(reading: Reading) -> Bool { reading.width <= reading.length + lumber.slack }

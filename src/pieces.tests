@@ -259,6 +259,16 @@ test "a board is ripped from wider lumber, but only if it can't be listed withou
   expect summary(board(1.5, 3.453125, 96.0)) == "2x4 ripped to 3 7/16\", 96\""
 }
 
+test "a piece that's wider than it's long keeps its reason if it's a slice or doesn't saw true" {
+  expect summary(board(1.5, 8.0, 1.2, right: sawn(5.0, 0.0))) == "2x10 ripped to 8\", 1 9/16\""
+  shape = each(
+    board(1.5, 8.0, 1.0, right: sawn(5.0, 0.0)),
+    board(1.47, 9.025, 4.5, right: sawn(0.0, 80.5)),
+  )
+
+  expect finding_for(shape) == :unrecognized(:not_a_board)
+}
+
 test "a board is never ripped thinner" {
   expect summary(board(0.75, 1.5, 96.0)) == "no lumber in the list is 3/4\" x 1 1/2\""
   expect summary(board(3.0, 3.5, 96.0)) == "no lumber in the list is 3\" x 3 1/2\""
@@ -312,6 +322,7 @@ test "moving or rotating a ripped board never changes its piece" (
     for shape in [
       board(1.5, width, 20.0, left.slope(), right.slope()),
       board(1.5, width, width),
+      board(1.5, width + 3.0, 3.0, right: sawn(F64(right.miter) / 20.0, 0.0)),
       slab([(0.0, 0.0), (width, 0.0), (0.0, width + F64(extra % 5))], 1.5),
     ] {
       expect finding_for(motion.apply(shape)) == finding_for(shape)
