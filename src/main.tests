@@ -762,7 +762,7 @@ const ripped_rows = """
   M       10  5/4x8 ripped to 5 1/2"  36"        square          square                              55-64
   """
 
-test "a plan includes ripped pieces, under their lumber's plain name" with scenarios {
+test "a plan orders lumber by its plain name, and says which boards to rip" with scenarios {
   lumber_list = """
     name,thickness,width,lengths
     4x4,3 1/2,3 1/2,8 10 12
@@ -781,18 +781,18 @@ test "a plan includes ripped pieces, under their lumber's plain name" with scena
     5/4x8    21  12'
     5/4x8     2  10'
 
-    Lumber  Boards  Length  Offcut   Pieces from each
-    4x4          1  10'     12 1/4"  2 A, 2 B
-    2x10         2  12'     0"       1 C
-    2x8          2  12'     0"       1 D
-    2x8          8  12'     12 1/4"  1 E, 1 F
-    2x8          1  12'     13 3/4"  1 E, 1 G
-    2x8          1  12'     26 7/8"  1 E
-    2x6          1  12'     21 3/4"  1 H, 1 I
-    5/4x8        2  16'     11 3/8"  5 M
-    5/4x8        2  12'     0"       1 J
-    5/4x8       19  12'     10 7/8"  1 K
-    5/4x8        2  10'     0"       1 L
+    Lumber                  Boards  Length  Offcut   Pieces from each
+    4x4                          1  10'     12 1/4"  2 A, 2 B
+    2x10                         2  12'     0"       1 C
+    2x8                          2  12'     0"       1 D
+    2x8                          8  12'     12 1/4"  1 E, 1 F
+    2x8                          1  12'     13 3/4"  1 E, 1 G
+    2x8                          1  12'     26 7/8"  1 E
+    2x6 ripped to 3 1/2"         1  12'     21 3/4"  1 H, 1 I
+    5/4x8 ripped to 5 1/2"       2  16'     11 3/8"  5 M
+    5/4x8 ripped to 5 1/2"       2  12'     0"       1 J
+    5/4x8 ripped to 5 1/2"      19  12'     10 7/8"  1 K
+    5/4x8 ripped to 5 1/2"       2  10'     0"       1 L
 
     Plan: 62 pieces from 41 boards, 0 left out, 4 unrecognized
 
@@ -800,6 +800,43 @@ test "a plan includes ripped pieces, under their lumber's plain name" with scena
   with_tool(() => {
     expect cut_sample("--plan", lumber_list)
       == CommandResult { stdout: "{sample_list_with(ripped_rows)}\n{expected}" }
+  })
+}
+
+test "a lumber's widths are ordered together, and are told apart at the saw" with scenarios {
+  lumber_list = """
+    name,thickness,width,lengths,notes
+    4x4,3 1/2,3 1/2,8 10 12,
+    2x10,1 1/2,9 1/4,8 12 16,
+    5/4x6,1,5 1/2,8 10 12 16,
+    """
+  expected = """
+    Lumber  Buy  Length
+    4x4       1  10'
+    2x10     15  12'
+    5/4x6     2  16'
+    5/4x6    21  12'
+    5/4x6     2  10'
+
+    Lumber                 Boards  Length  Offcut   Pieces from each
+    4x4                         1  10'     12 1/4"  2 A, 2 B
+    2x10                        2  12'     0"       1 C
+    2x10 ripped to 7 1/4"       2  12'     0"       1 D
+    2x10 ripped to 7 1/4"       8  12'     12 1/4"  1 E, 1 F
+    2x10 ripped to 7 1/4"       1  12'     13 3/4"  1 E, 1 G
+    2x10 ripped to 7 1/4"       1  12'     26 7/8"  1 E
+    2x10 ripped to 3 1/2"       1  12'     21 3/4"  1 H, 1 I
+    5/4x6                       2  16'     11 3/8"  5 M
+    5/4x6                       2  12'     0"       1 J
+    5/4x6                      19  12'     10 7/8"  1 K
+    5/4x6                       2  10'     0"       1 L
+
+    Plan: 62 pieces from 41 boards, 0 left out, 4 unrecognized
+
+    """
+  with_tool(() => {
+    ran = cut_sample("--plan", lumber_list)
+    expect ran == CommandResult { stdout: "{cut_sample("", lumber_list).stdout}\n{expected}" }
   })
 }
 
@@ -822,16 +859,16 @@ test "a ripped piece is left out if its own lumber is too short, though wider lu
     5/4x8     4  10'
     5/4x8     2  8'
 
-    Lumber  Boards  Length  Offcut   Pieces from each
-    4x4          1  10'     12 1/4"  2 A, 2 B
-    2x10         2  12'     0"       1 C
-    2x8          2  12'     0"       1 D
-    2x8          8  12'     12 1/4"  1 E, 1 F
-    2x8          1  12'     13 3/4"  1 E, 1 G
-    2x8          1  12'     26 7/8"  1 E
-    5/4x8        2  10'     0"       1 L
-    5/4x8        2  10'     11 5/8"  3 M
-    5/4x8        2  8'      23 3/4"  2 M
+    Lumber                  Boards  Length  Offcut   Pieces from each
+    4x4                          1  10'     12 1/4"  2 A, 2 B
+    2x10                         2  12'     0"       1 C
+    2x8                          2  12'     0"       1 D
+    2x8                          8  12'     12 1/4"  1 E, 1 F
+    2x8                          1  12'     13 3/4"  1 E, 1 G
+    2x8                          1  12'     26 7/8"  1 E
+    5/4x8 ripped to 5 1/2"       2  10'     0"       1 L
+    5/4x8 ripped to 5 1/2"       2  10'     11 5/8"  3 M
+    5/4x8 ripped to 5 1/2"       2  8'      23 3/4"  2 M
 
     Left out of the plan
       H: no listed length of 2x6 is long enough
@@ -939,10 +976,10 @@ test "a plan buys a board for each width, even where one would be long enough" w
     Lumber  Buy  Length
     5/4x6     3  8'
 
-    Lumber  Boards  Length  Offcut   Pieces from each
-    5/4x6        1  8'      83 7/8"  1 A
-    5/4x6        1  8'      47 3/4"  2 B
-    5/4x6        1  8'      65 7/8"  1 C
+    Lumber                  Boards  Length  Offcut   Pieces from each
+    5/4x6                        1  8'      83 7/8"  1 A
+    5/4x6 ripped to 3 1/4"       1  8'      47 3/4"  2 B
+    5/4x6 ripped to 2"           1  8'      65 7/8"  1 C
 
     Plan: 4 pieces from 3 boards, 0 left out, 0 unrecognized
 
