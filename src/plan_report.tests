@@ -1,6 +1,7 @@
 import ./cuts { Cuts }
 import ./fitting { Saw }
 import ./pieces { Finding, Piece }
+import ./report
 
 const stocks: List<Stock> = [
   Stock { name: "2x4", thickness: 96, width: 224 },
@@ -55,4 +56,28 @@ test "an empty part is omitted" {
     Plan: 1 piece from 1 board, 0 left out, 0 unrecognized
 
     """
+}
+
+// The cells of each row under the heading that has this word in it.
+fn table_with(word: Str, output: Str) -> List<List<Text>> {
+  section = output.split_text("\n\n").first_where(part => part.contains(word)) else return []
+  section.lines()[1..].map(line => {
+    line.split_text("  ").filter(cell => not cell.is_blank()).map(cell => copy cell.trim())
+  })
+}
+
+test "each board to saw is called what the cut list calls its pieces" (picks: List<(u8, u8, u8)>) {
+  list = cut_list.build(picks.map(((stock, width, length)) => {
+    rip: Size? = if width % 3 == 0 { none } else { 100 + 4 * Int(width % 3) }
+    Finding.piece(Piece(stock % 2, 64 + Int(length % 4) * 2000, Cuts {}, rip))
+  }))
+
+  supplies = plan.Supplies { lengths: [[6, 8], [8]], saw: Saw {} }
+  output = text(plan.make(list.groups, supplies), list, stocks)
+  lumber_of = Map.of(table_with("Label", report.cut_list(list, stocks)), row => (row[0], row[2]))
+  for row in table_with("Offcut", output) {
+    for run in row[4].split_text(", ") { expect lumber_of[run.words().list()[1]] == row[0] }
+  }
+
+  expect table_with("Buy", output).all(row => not row[0].contains("ripped"))
 }

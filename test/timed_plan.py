@@ -50,11 +50,10 @@ def check_plan(pieces, lengths, trim=0):
         labels = [label for count, label in map(str.split, sawn.split(", ")) for _ in range(int(count))]
         lumbers, sizes, gaps = zip(*(listed[label] for label in labels))
         feet = int(length.rstrip("'"))
-        assert len(set(lumbers)) == 1, (lumbers, sawn)
-        assert lumbers[0].split(" ripped to ")[0] == lumber and feet in lengths, (lumber, length, sawn)
+        assert set(lumbers) == {lumber} and feet in lengths, (lumber, length, sawn)
         assert sum(sizes) + 2 * trim + (len(labels) - 1) * max(gaps) <= 12 * feet, (length, sawn)
         got.update(labels * int(boards))
-        bought[lumber, length] += int(boards)
+        bought[lumber.split(" ripped to ")[0], length] += int(boards)
 
     assert got == wanted
     assert [(lumber, str(count), length) for (lumber, length), count in bought.items()] == [
