@@ -85,7 +85,6 @@ None.
   refused, and `--kerf 0.001` is no kerf at all.
 - A planned piece comes whole from its own lumber, and takes its printed length. Angled ends don't nest.
 - All the pieces from one board have the same width, and it gives just one strip, however narrow that is.
-  The plan uses the lumber's plain name, so a board's labels say whether to rip it.
 - A cut eats kerf ÷ (cos miter × cos bevel), by the printed angles, rounded up to a 64th. A board's gap is
   the most that any end of its pieces eats.
 - Pieces fit a board if their lengths, both trims and one gap between neighbors come to at most its

@@ -5,12 +5,13 @@ import ./inches
 import ./labels
 import ./lumber { Stock }
 import ./plan { Plan, Row }
+import ./report
 
 pub fn text(planned: Plan, list: CutList, stocks: [Stock]) -> Text {
   var sections = List<Text>()
   if not planned.rows.is_empty() {
     sections.push(order_table(planned.rows, stocks))
-    sections.push(sawing_table(planned.rows, stocks))
+    sections.push(sawing_table(planned.rows, list, stocks))
   }
 
   if not planned.left_out.is_empty() { sections.push(left_out(planned.left_out, list, stocks)) }
@@ -27,11 +28,12 @@ fn order_table(rows: [Row], stocks: [Stock]) -> Text {
   unicode.format_table(lines, [:left, :right])
 }
 
-fn sawing_table(rows: [Row], stocks: [Stock]) -> Text {
+fn sawing_table(rows: [Row], list: CutList, stocks: [Stock]) -> Text {
   var lines: List<List<Text>> = [["Lumber", "Boards", "Length", "Offcut", "Pieces from each"]]
   for row in rows {
+    // All of a board's pieces have one lumber and one width, so any of them can name it.
     lines.push([
-      stocks[row.stock].name,
+      report.describe_lumber(list.groups[row.labels[0]].piece, stocks),
       "{row.boards}",
       "{row.feet}'",
       inches.format(row.offcut),

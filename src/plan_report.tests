@@ -1,7 +1,6 @@
 import ./cuts { Cuts }
 import ./fitting { Saw }
 import ./pieces { Finding, Piece }
-import ./report
 
 const stocks: List<Stock> = [
   Stock { name: "2x4", thickness: 96, width: 224 },

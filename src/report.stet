@@ -62,7 +62,7 @@ fn group_rows(groups: [Group], stocks: [Stock]) -> List<List<Text>> {
   rows
 }
 
-fn describe_lumber(piece: Piece, stocks: [Stock]) -> Text {
+pub fn describe_lumber(piece: Piece, stocks: [Stock]) -> Text {
   // It's the lumber's own name, and only a ripped piece has more after that.
   claim result.starts_with(stocks[piece.stock].name)
   claim (result == stocks[piece.stock].name) == (piece.rip is none)
