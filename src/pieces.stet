@@ -220,7 +220,12 @@ fn rip(readings: [Reading], list: [Stock]) -> Piece? {
 
 // Returns true if a piece of some lumber could look like this, once its corners were rounded.
 fn may_be_full_width(faces: [Face], list: [Stock]) -> Bool {
-  measure.rough_readings_of(faces).any(rough => list.any(stock => {
+  // Most of the ways to lay a solid could be no lumber at all, and needn't search the list.
+  plausible = measure.rough_readings_of(faces).filter(rough => {
+    rough.thinnest <= rough.widest and rough.thinnest <= rough.longest + lumber.slack
+  })
+
+  plausible.any(rough => list.any(stock => {
     rough.thinnest <= stock.thickness <= rough.thickest
       and rough.narrowest <= stock.width <= rough.widest
       and not is_slice(rough.longest, stock.thickness)
