@@ -499,8 +499,11 @@ test "rotating and rounding a solid with flat faces never damages it" (seed: u32
   (reach, gauge) = (F64(10).pow(3.0 * rng.float() - 1.0), F64(10).pow(-2.0 * rng.float()))
   path = List.filled_by(2 + rng.below(12), _ => (reach * rng.float(), reach * rng.float()))
   outline = path + path.reversed().map(((x, y)) => (x + gauge, y + gauge))
-  placed = to_thousandths(motion.apply(slab(outline, 0.02 + reach * rng.float())))
-  expect finding_for(placed) is not :unrecognized(:damaged(_))
+
+  // It's linked first, since rounding may merge two of its corners.
+  var geometry = geometry_of([slab(outline, 0.02 + reach * rng.float())])
+  geometry.points = to_thousandths(motion.apply(Shape { faces: [geometry.points] })).faces[0]
+  expect identify_all(links.check(geometry), yard())[0] is not :unrecognized(:damaged(_))
 }
 
 table Band | runs: List<(Size, Size)> {
