@@ -28,14 +28,14 @@ fn small_deck() -> List<u8> {
 }
 
 // Runs a test's commands on a machine that has the files deck and yard.
-fn with_tool(scene: fn()) {
+pub fn with_tool(scene: fn()) {
   scenarios.run(main, autostart: false, files: [("yard", yard)], () => {
     write_file("deck", small_deck())
     scene()
   })
 }
 
-fn refusal(message: Str) -> CommandResult {
+pub fn refusal(message: Str) -> CommandResult {
   CommandResult { exit_code: 2, stderr: "cutlist: {message}\n" }
 }
 
