@@ -82,7 +82,7 @@ pub fn build(findings: [Finding]) -> CutList {
 
 // Full width comes first, and then the rips from widest to narrowest.
 fn width_rank(piece: Piece) -> (Int, Int) {
-  if piece.rip is some(width) { (1, -width) } else { (0, 0) }
+  if piece.ripped_to is some(width) { (1, -width) } else { (0, 0) }
 }
 
 // No solid is in two groups, or in a group and among the unrecognized shapes.

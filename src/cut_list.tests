@@ -27,10 +27,10 @@ test "groups are ordered by lumber, then longest first, and then by their cuts" 
 test "within a lumber, full width comes first, and then the rips from widest to narrowest" {
   ordered = [
     piece(0, 100),
-    Piece(0, 500, Cuts {}, rip: 212),
-    Piece(0, 100, Cuts {}, rip: 212),
-    Piece(0, 900, Cuts {}, rip: 208),
-    Piece(0, 100, Cuts {}, rip: 208),
+    Piece(0, 500, Cuts {}, ripped_to: 212),
+    Piece(0, 100, Cuts {}, ripped_to: 212),
+    Piece(0, 900, Cuts {}, ripped_to: 208),
+    Piece(0, 100, Cuts {}, ripped_to: 208),
     piece(1, 900),
   ]
 

@@ -21,7 +21,8 @@ const max_rounds = 12
 pub data Reading {
   thickness: Size,
   width: Size,
-  rip: Size,  // This is the width to the nearest 16th, taken from the shape and not from the 64ths.
+  // This is the width to the nearest 16th, taken from the shape and not from the 64ths.
+  width_to_16th: Size,
   length: Size,
   cuts: Cuts,
   drawn: Block,  // This is the shape before any rounding.
@@ -150,7 +151,7 @@ fn read_as(planes: [Plane], corners: [Point], volume: F64, top: Plane, back: Pla
   Reading {
     thickness: nearest(thickness.size() * 64.0),
     width: nearest(width.size() * 64.0),
-    rip: nearest(width.size() * 16.0) * 4,
+    width_to_16th: nearest(width.size() * 16.0) * 4,
     length: nearest(length.size() * 16.0) * 4,
     cuts: Cuts { left: saw_settings(left, axes), right: saw_settings(right, axes) },
     drawn,

@@ -16,20 +16,24 @@ pub type Piece {
   pub readonly stock: Size,   // This is a position in the lumber list.
   pub readonly length: Size,  // This is in 64ths of an inch.
   pub readonly cuts: Cuts,
-  pub readonly rip: Size?,  // This is the width in 64ths that the lumber is ripped to, if it is.
+  // This is the width in 64ths that the lumber is ripped to, if it is.
+  pub readonly ripped_to: Size?,
 }
   // No piece remembers which way its board was lying.
   claim @cuts == @cuts.standard()
 
-pub fn Piece.new(stock: Size, length: Size, cuts: Cuts, rip: Size? = none) -> Piece {
+pub fn Piece.new(stock: Size, length: Size, cuts: Cuts, ripped_to: Size? = none) -> Piece {
   claim result.stock == stock and result.length == length and can_turn_into(cuts, result.cuts)
-  claim result.rip == rip
+  claim result.ripped_to == ripped_to
 
-  Piece { stock, length, cuts: cuts.standard(), rip }
+  Piece { stock, length, cuts: cuts.standard(), ripped_to }
 }
 
 pub spec fn is_same_board(a: Piece, b: Piece) -> Bool {
-  a.stock == b.stock and a.rip == b.rip and a.length == b.length and can_turn_into(a.cuts, b.cuts)
+  a.stock == b.stock
+    and a.ripped_to == b.ripped_to
+    and a.length == b.length
+    and can_turn_into(a.cuts, b.cuts)
 }
 
 pub proof fn equal_just_if_same_board(a: Piece, b: Piece) { claim (a == b) == is_same_board(a, b) }
@@ -69,7 +73,7 @@ fn identify(linked: Linked, solid: Size, list: [Stock]) -> Finding {
     readings = measure.readings_of(surface.faces_of(linked, solid))
     surface.is_closed(linked.geometry, linked.geometry.solids[solid])
       and surface.shell_count(linked, solid) == 1
-      and if piece.rip is none {
+      and if piece.ripped_to is none {
         any reading in readings {
           is_sawn_from(piece, reading, list, extra_needed(readings, list))
         }
@@ -94,19 +98,19 @@ fn identify(linked: Linked, solid: Size, list: [Stock]) -> Finding {
     every reading in measure.readings_of(sound) {
       if surface.shell_count(linked, solid) == 1
           and (can_saw(reading, list, 0) or can_saw(reading, list, 4)) {
-        result is :piece(piece) and piece.rip is none
+        result is :piece(piece) and piece.ripped_to is none
       }
     }
   }
 
   // A solid is only ripped if its reason would be no lumber, or if it's wider than it's long. It's
   // ripped from the best lumber for its sizes.
-  claim if result is :piece(piece) and piece.rip is some(ripped) {
+  claim if result is :piece(piece) and piece.ripped_to is some(ripped) {
     readings = measure.readings_of(surface.faces_of(linked, solid))
     match why_unmatched(readings, list) {
       :no_lumber(thickness, width) =>
         lumber.is_best_to_rip(list, piece.stock, thickness, max(width, ripped))
-      :not_a_board => longest_reading(readings) is some(section)
+      :not_a_board => natural_reading(readings) is some(section)
         and section.width > section.length
         and lumber.is_best_to_rip(list, piece.stock, section.thickness, max(section.width, ripped))
       else => false
@@ -114,7 +118,7 @@ fn identify(linked: Linked, solid: Size, list: [Stock]) -> Finding {
   }
 
   // Nor is a solid ripped if it may be a full-width piece whose corners were rounded.
-  claim if result is :piece(piece) and piece.rip is not none {
+  claim if result is :piece(piece) and piece.ripped_to is not none {
     not may_be_full_width(surface.faces_of(linked, solid), list)
   }
 
@@ -134,7 +138,7 @@ fn identify(linked: Linked, solid: Size, list: [Stock]) -> Finding {
   if crosscut(readings, list) is some(piece) { return :piece(piece) }
 
   reason = why_unmatched(readings, list)
-  if reason is not :lost_in_rounding and rip(readings, list) is some(piece) {
+  if reason is not :lost_in_rounding and rip_and_crosscut(readings, list) is some(piece) {
     if not may_be_full_width(faces, list) { return :piece(piece) }
   }
 
@@ -159,13 +163,13 @@ spec fn is_sawn_from(piece: Piece, reading: Reading, list: [Stock], extra: Size)
     and not lumber.has_closer(list, list[piece.stock], reading.thickness, reading.width)
     and piece.length == reading.length + extra
     and can_turn_into(reading.cuts, piece.cuts)
-    and piece.rip is none
+    and piece.ripped_to is none
 }
 
 // Its lumber is wider than the rip. Once that's ripped, it has a reading's sizes and saws true, and
 // no longer reading does.
 spec fn is_ripped_from(piece: Piece, readings: [Reading], list: [Stock]) -> Bool {
-  width = piece.rip else return false
+  width = piece.ripped_to else return false
   stock = list.get(piece.stock) else return false
   strip = Stock { ..stock, width }
   extra = extra_needed(readings, [strip])
@@ -183,11 +187,12 @@ spec fn is_ripped_from(piece: Piece, readings: [Reading], list: [Stock]) -> Bool
 }
 
 spec fn can_rip_and_saw(readings: [Reading], list: [Stock]) -> Bool {
-  longest_reading(readings) is some(section)
-    and section.rip > 0
-    and lumber.find_wider(list, section.thickness, max(section.width, section.rip)) is some(at)
+  natural_reading(readings) is some(section)
+    and section.width_to_16th > 0
+    and lumber.find_wider(list, section.thickness, max(section.width, section.width_to_16th))
+      is some(at)
     and any reading in readings {
-      strip = Stock { ..list[at], width: section.rip }
+      strip = Stock { ..list[at], width: section.width_to_16th }
       can_saw(reading, [strip], 0) or can_saw(reading, [strip], 4)
     }
 }
@@ -206,16 +211,16 @@ fn crosscut(readings: [Reading], list: [Stock]) -> Piece? {
 }
 
 // Rips wider lumber to the solid's width, and then crosscuts that strip as if it were in the list.
-fn rip(readings: [Reading], list: [Stock]) -> Piece? {
+fn rip_and_crosscut(readings: [Reading], list: [Stock]) -> Piece? {
   claim if result is some(piece) { is_ripped_from(piece, readings, list) }
   claim (result is not none) == can_rip_and_saw(readings, list)
 
-  section = try longest_reading(readings)
-  if section.rip == 0 { return none }
+  section = try natural_reading(readings)
+  if section.width_to_16th == 0 { return none }
 
-  stock = try lumber.find_wider(list, section.thickness, max(section.width, section.rip))
-  piece = try crosscut(readings, [Stock { ..list[stock], width: section.rip }])
-  Piece(stock, piece.length, piece.cuts, section.rip)
+  stock = try lumber.find_wider(list, section.thickness, max(section.width, section.width_to_16th))
+  piece = try crosscut(readings, [Stock { ..list[stock], width: section.width_to_16th }])
+  Piece(stock, piece.length, piece.cuts, section.width_to_16th)
 }
 
 // Returns true if a piece of some lumber could look like this, once its corners were rounded.
@@ -266,14 +271,14 @@ fn why_unmatched(readings: [Reading], list: [Stock]) -> Reason {
   if readings.any(reading => stock_for(reading, list) is not none) { return :lost_in_rounding }
 
   // The sizes of one that's wider than it's long may mean nothing, as across a tapered board.
-  longest = longest_reading(readings) else return :not_a_board
+  longest = natural_reading(readings) else return :not_a_board
   if is_lengthwise(longest) { :no_lumber(longest.thickness, longest.width) } else { :not_a_board }
 }
 
 // A solid that's no lumber is measured along its long direction, lying on a wide face. It's only
 // wider than it's long if it can't be read any other way. Two sides may be the same in 64ths but
 // not in 16ths, and then the larger is still its width.
-fn longest_reading(readings: [Reading]) -> Reading? {
+fn natural_reading(readings: [Reading]) -> Reading? {
   claim (result is none) == every reading in readings { not lies_flat(reading) }
   claim if result is some(chosen) {
     every other in readings {
@@ -284,7 +289,7 @@ fn longest_reading(readings: [Reading]) -> Reading? {
   }
 
   readings.filter(each => lies_flat(each)).min_by(each => {
-    (not is_lengthwise(each), -each.length, each.thickness, each.width, -each.rip)
+    (not is_lengthwise(each), -each.length, each.thickness, each.width, -each.width_to_16th)
   })
 }
 

@@ -17,7 +17,7 @@ fn finding_for(shape: Shape) -> Finding {
 fn summary(shape: Shape) -> Text {
   match finding_for(shape) {
     :piece(piece) => {
-      ripped = piece.rip.map(width => " ripped to {inches.format(width)},") else ""
+      ripped = piece.ripped_to.map(width => " ripped to {inches.format(width)},") else ""
       "{yard()[piece.stock].name}{ripped} {inches.format(piece.length)}"
     }
     :unrecognized(reason) => "{reason}"
@@ -283,7 +283,7 @@ test "a rip's width is rounded just once, as a length is" {
 test "a strip that's ripped square is the same piece on any side" {
   width = each(1.5, 1.52)
   mitered = finding_for(board(1.5, width, 48.0, right: sawn(10.0, 0.0)))
-  expect mitered is :piece(piece) and piece.rip == 96
+  expect mitered is :piece(piece) and piece.ripped_to == 96
   expect finding_for(board(1.5, width, 48.0, right: sawn(0.0, 10.0))) == mitered
 }
 
@@ -362,7 +362,7 @@ test "a board gets the lumber and the rip that the owner would choose" (seed: u3
     if list.any(
       stock => max((stock.thickness - thickness).abs(), (stock.width - width).abs()) <= 2
     ) {
-      expect found is :piece(piece) and piece.rip is none
+      expect found is :piece(piece) and piece.ripped_to is none
     } else if by_the_owner(list, thickness, width) is some((stock, ripped)) {
       expect found == :piece(Piece(stock, 48 * 64, Cuts {}, ripped))
     } else {
@@ -558,7 +558,7 @@ test "a board keeps its lumber and length whatever the outlines of its faces" (
   }
 
   expect finding_when_rounded(faces) is :piece(piece)
-    and (piece.stock, piece.length, piece.rip) == (section, 96 * 64, none)
+    and (piece.stock, piece.length, piece.ripped_to) == (section, 96 * 64, none)
 }
 
 test "so does one whose largest faces are thin frames or Ls" {
@@ -567,7 +567,7 @@ test "so does one whose largest faces are thin frames or Ls" {
     placed = board(1.5, 5.5, 96.0).rotated(vec3(1.0, 2.0, 3.0), F64(degrees))
     faces = placed.faces.flat_map(side => in_bands(side, bands, 1.0 / 21.0))
     expect finding_when_rounded(faces) is :piece(piece)
-      and (piece.stock, piece.length, piece.rip) == (1, 96 * 64, none)
+      and (piece.stock, piece.length, piece.ripped_to) == (1, 96 * 64, none)
   }
 }
 
@@ -631,9 +631,9 @@ test "a full-width piece is never ripped once it's rotated and rounded" (seed: u
 
     // A slice may happen to pass for thinner lumber, but it isn't drawn at that lumber's size.
     length = spans.span_of(shape.faces.flatten(), vec3(1.0, 0.0, 0.0)).size()
-    if drawn.rip is not none or (drawn.stock != at and length < thickness) { continue }
+    if drawn.ripped_to is not none or (drawn.stock != at and length < thickness) { continue }
     for found in findings_when_exported(shape, list, edit rng) {
-      expect not (found is :piece(piece) and piece.rip is not none)
+      expect not (found is :piece(piece) and piece.ripped_to is not none)
     }
   }
 }
@@ -646,7 +646,7 @@ test "nor is a slanted sheet, or a thin slant of a post" {
   shape = board(thickness, width, edge, sawn(56.0, 0.0), sawn(-56.0, 0.0))
   for _ in 0..30 {
     for found in findings_when_exported(shape, lumber.parse(mixed_yard), edit rng) {
-      expect not (found is :piece(piece) and piece.rip is not none)
+      expect not (found is :piece(piece) and piece.ripped_to is not none)
     }
   }
 }
@@ -660,7 +660,7 @@ test "a rip that's only nearly a full-width piece is still ripped" {
   )
 
   for found in [finding_for(shape)] + findings_when_exported(shape, yard(), edit rng) {
-    expect found is :piece(piece) and piece.rip is not none
+    expect found is :piece(piece) and piece.ripped_to is not none
   }
 }
 
@@ -673,7 +673,7 @@ test "a triangle with a miter of up to 60° keeps its lumber once it's rotated a
   for longest in [2.5, width * 1.73] {
     shape = slab([(0.0, 0.0), (random_size(edit rng, 1.5, longest), 0.0), (0.0, width)], 1.5)
     for found in findings_when_exported(shape, list, edit rng) {
-      expect found is :piece(piece) and piece.rip is none
+      expect found is :piece(piece) and piece.ripped_to is none
     }
   }
 }

@@ -19,7 +19,7 @@ pub fn Plan.pieces_left_out(self, groups: [Group]) -> Int {
 pub data Supplies { lengths: List<List<Feet>>, saw: Saw }
 
 // A board is ripped once, from end to end, or not at all. So only pieces of one width can share it.
-data Strip { stock: Size, rip: Size? }
+data Strip { stock: Size, ripped_to: Size? }
 
 pub fn make(groups: [Group], supplies: Supplies) -> Plan {
   // A label is left out just if its piece fits no length, and is then named once, in order.
@@ -41,7 +41,7 @@ pub fn make(groups: [Group], supplies: Supplies) -> Plan {
     if is_too_long(group, supplies) {
       left_out.push(label)
     } else {
-      strip = Strip { stock: group.piece.stock, rip: group.piece.rip }
+      strip = Strip { stock: group.piece.stock, ripped_to: group.piece.ripped_to }
       wanted.get_or_insert(strip, []).push(part_for(label, groups, supplies.saw))
     }
   }
@@ -138,7 +138,9 @@ fn can_saw(row: Row, groups: [Group], supplies: Supplies) -> Bool {
   claim if result { is_sawable(row, groups, supplies) }
 
   row.labels.all(label => groups.get(label)?.piece.stock == row.stock)
-    and row.labels.all(label => groups[label].piece.rip == groups[row.labels[0]].piece.rip)
+    and row.labels.all(
+      label => groups[label].piece.ripped_to == groups[row.labels[0]].piece.ripped_to
+    )
     and supplies.lengths[row.stock].has(row.feet)
     and supplies.saw.fits(load_of(row.labels, groups, supplies.saw), row.feet)
 }
@@ -165,7 +167,7 @@ spec fn is_sawable(row: Row, groups: [Group], supplies: Supplies) -> Bool {
       groups.get(label) is some(group)
         and group.piece.stock == row.stock
         and row.labels.all(
-          other => groups.get(other) is some(mate) and mate.piece.rip == group.piece.rip
+          other => groups.get(other) is some(mate) and mate.piece.ripped_to == group.piece.ripped_to
         )
         and total_length(row.labels, groups)
             + 2 * supplies.saw.trim

@@ -9,9 +9,9 @@ fn group(
   stock: Size,
   inches: Size,
   miter: cuts.Angle = 0,
-  rip: Size? = none,
+  ripped_to: Size? = none,
 ) -> Group {
-  piece = Piece(stock, inches * 64, Cuts { right: End { miter } }, rip)
+  piece = Piece(stock, inches * 64, Cuts { right: End { miter } }, ripped_to)
   Group { piece, solids: List.filled(count, 0) }
 }
 
@@ -31,9 +31,9 @@ test "a piece comes from its own lumber, and is left out if that's too short" {
 test "only pieces of one width share a board, and a lumber's boards still go longest first" {
   groups = [
     group(1, 0, 20),
-    group(2, 0, 50, rip: 208),
-    group(1, 0, 10, rip: 208),
-    group(1, 0, 30, rip: 64),
+    group(2, 0, 50, ripped_to: 208),
+    group(1, 0, 10, ripped_to: 208),
+    group(1, 0, 30, ripped_to: 64),
   ]
   expect make(groups, Supplies { lengths: [[8, 10, 16]], saw: Saw { kerf: 0 } }).rows == [
     Row { stock: 0, boards: 1, feet: 10, offcut: 10 * 64, labels: [1, 1, 2] },
@@ -80,7 +80,7 @@ test "the check refuses a plan that wouldn't give each piece once" {
 }
 
 test "it also refuses a board that would have two widths" {
-  groups = [group(1, 0, 10, rip: each(none, some(212))), group(1, 0, 10, rip: 208)]
+  groups = [group(1, 0, 10, ripped_to: each(none, some(212))), group(1, 0, 10, ripped_to: 208)]
   supplies = Supplies { lengths: [[8]], saw: Saw {} }
   shared = Row { stock: 0, boards: 1, feet: 8, offcut: 0, labels: [0, 1] }
   expect not gives_every_piece([shared], groups, supplies)
@@ -112,26 +112,27 @@ test "each width of a lumber gets the least possible, or no more than the owner 
   sold = List.filled_by(3, _ => [Feet(6), 8, 12, 16].filter(_ => rng.below(3) > 0))
   var groups = List<Group>(), jobs = Map<(Size, Size?), Job>()
   for stock, lengths in sold {
-    for rip in rips {
+    for ripped_to in rips {
       var job = Job { parts: [], lengths, saw }
       for _ in 0..rng.below(7) {
         (count, inches, (miter, gap)) =
           (1 + rng.below(4), 6 + 6 * rng.below(33), miters[rng.below(3)])
-        groups.push(group(count, stock, inches, miter, rip))
+        groups.push(group(count, stock, inches, miter, ripped_to))
         if lengths.any(feet => inches * 64 + 2 * saw.trim <= feet * 768) {
           job.parts.push(Part { label: job.parts.size, count, length: inches * 64, gap })
         }
       }
 
-      jobs[(stock, rip)] = job
+      jobs[(stock, ripped_to)] = job
     }
   }
 
   planned = make(groups, Supplies { lengths: sold, saw })
   expect planned.left_out.size == groups.size - jobs.values().sum(job => job.parts.size)
-  for (stock, rip), job in jobs {
+  for (stock, ripped_to), job in jobs {
     rows = planned.rows.filter(
-      row => row.stock == stock and row.labels.any(label => groups[label].piece.rip == rip)
+      row => row.stock == stock
+        and row.labels.any(label => groups[label].piece.ripped_to == ripped_to)
     )
     bought = rows.flat_map(row => List.filled(row.boards, Int(row.feet)))
     if job.pieces().size <= 12 or job.parts.size <= 4 {

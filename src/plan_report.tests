@@ -67,8 +67,8 @@ fn table_with(word: Str, output: Str) -> List<List<Text>> {
 
 test "each board to saw is called what the cut list calls its pieces" (picks: List<(u8, u8, u8)>) {
   list = cut_list.build(picks.map(((stock, width, length)) => {
-    rip: Size? = if width % 3 == 0 { none } else { 100 + 4 * Int(width % 3) }
-    Finding.piece(Piece(stock % 2, 64 + Int(length % 4) * 2000, Cuts {}, rip))
+    ripped_to: Size? = if width % 3 == 0 { none } else { 100 + 4 * Int(width % 3) }
+    Finding.piece(Piece(stock % 2, 64 + Int(length % 4) * 2000, Cuts {}, ripped_to))
   }))
 
   supplies = plan.Supplies { lengths: [[6, 8], [8]], saw: Saw {} }

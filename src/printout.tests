@@ -5,7 +5,7 @@ pub data Line {
   label: Text,
   quantity: Int,
   lumber: Text,
-  rip: F64?,
+  ripped_to: F64?,
   length: F64,
   left: Settings,
   right: Settings,
@@ -43,7 +43,7 @@ fn read_line(text: Str) -> Line {
     label,
     quantity: read_number(quantity),
     lumber: name,
-    rip: width.map(size => read_inches(size)),
+    ripped_to: width.map(size => read_inches(size)),
     length: read_inches(length),
     left: read_settings(left),
     right: read_settings(right),

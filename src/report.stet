@@ -65,10 +65,10 @@ fn group_rows(groups: [Group], stocks: [Stock]) -> List<List<Text>> {
 pub fn describe_lumber(piece: Piece, stocks: [Stock]) -> Text {
   // It's the lumber's own name, and only a ripped piece has more after that.
   claim result.starts_with(stocks[piece.stock].name)
-  claim (result == stocks[piece.stock].name) == (piece.rip is none)
+  claim (result == stocks[piece.stock].name) == (piece.ripped_to is none)
 
   name = stocks[piece.stock].name
-  if piece.rip is some(width) { "{name} ripped to {inches.format(width)}" } else { name }
+  if piece.ripped_to is some(width) { "{name} ripped to {inches.format(width)}" } else { name }
 }
 
 fn describe_end(end: End) -> Text {

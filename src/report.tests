@@ -24,7 +24,7 @@ fn expect_true_list(findings: [Finding]) {
     for number in line.solids {
       :piece(piece) = findings[number - 1] else panic("only pieces are in the table")
       expect line.lumber == stocks[piece.stock].name and line.length * 64.0 == F64(piece.length)
-      expect line.rip == piece.rip.map(width => F64(width) / 64.0)
+      expect line.ripped_to == piece.ripped_to.map(width => F64(width) / 64.0)
       expect (line.left, line.right)
         == (settings_of(piece.cuts.left), settings_of(piece.cuts.right))
       distinct.add(piece)
@@ -46,8 +46,8 @@ test "a printed list reads back as what was found" (
   picks: List<u8>,
 ) {
   expect_true_list(picks.map(pick => match kinds.get(pick % 4) {
-    some((is_cedar, length, cuts, rip)) => Finding.piece(
-      Piece(if is_cedar { 1 } else { 0 }, length, cuts, rip.map(width => Size(width)))
+    some((is_cedar, length, cuts, ripped_to)) => Finding.piece(
+      Piece(if is_cedar { 1 } else { 0 }, length, cuts, ripped_to.map(width => Size(width)))
     )
     none => Finding.unrecognized(reason)
   }))

@@ -31,8 +31,8 @@ fn line_for(design: Shape) -> Line? { printout.lines_of(printed_for(design)).fir
 
 fn sizes_of(line: Line) -> (F64, F64) {
   (_, thickness, width) = yard.first_where(row => row.0 == line.lumber) else panic("it's in stock")
-  expect line.rip is none or line.rip is some(ripped) and 0.0 < ripped < width
-  (thickness, line.rip else width)
+  expect line.ripped_to is none or line.ripped_to is some(ripped) and 0.0 < ripped < width
+  (thickness, line.ripped_to else width)
 }
 
 // How far behind its long point a cut is, at each of these (y, z) places in the lumber's section.
@@ -218,7 +218,7 @@ test "a strip that's steep, short or pointed comes out right if it's listed" (se
 // Its long side is 5.657", and its width rounds down from 2.828".
 test "a triangle is ripped along its longest side" {
   line = line_for(right_triangle(4.0, 4.0)) else panic("it's listed")
-  expect (line.lumber, line.rip, line.length) == ("2x4", 2.8125, 5.6875)
+  expect (line.lumber, line.ripped_to, line.length) == ("2x4", 2.8125, 5.6875)
   expect (line.left, line.right) == (Settings { miter: 45.0 }, Settings { miter: 45.0 })
 }
 
