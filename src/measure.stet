@@ -5,17 +5,11 @@
 import ./cuts { Angle, Cuts, End }
 import ./drafting { Slope }
 import ./model { Point }
-import ./precision { nearest, rounded, rounding_error, tolerance }
+import ./planes { Hull, Plane, hull_of }
+import ./precision { nearest, rounding_error, tolerance }
 import ./sawing { Block, Tip }
 import ./spans { Span, span_of }
 import ./surface { Face }
-
-// Four sides and two ends.
-const max_planes = 6
-
-// A plane reaches several times as far in each round, so a flat side needs few. The limit keeps a
-// curved one from taking a round for each of its faces.
-const max_rounds = 12
 
 // Sizes are in 64ths of an inch. The length is from long point to long point, to the nearest 16th.
 pub data Reading {
@@ -28,20 +22,12 @@ pub data Reading {
   drawn: Block,  // This is the shape before any rounding.
 }
 
-// All of a solid's faces that lie in one plane, taken as one.
-data Plane { face: Face, normal: Point }
-
-fn Plane.anchor(self) -> Point { @face.corners[0] }
-
-fn Plane.area(self) -> F64 { @face.area.length() }
-
 // Right-handed axes for a board on the saw.
 data Axes { rightward: Point, backward: Point, upward: Point }
 
 // Tries each plane as the top, with each other as the back edge. Returns nothing if it's no board.
 pub fn readings_of(faces: [Face]) -> List<Reading> {
-  corners = faces.flat_map(face => face.corners)
-  planes = outward_planes(faces, corners) else return []
+  Hull { planes, corners } = hull_of(faces) else return []
   volume = volume_within(faces)
   var readings = List<Reading>()
   for top in planes {
@@ -53,78 +39,14 @@ pub fn readings_of(faces: [Face]) -> List<Reading> {
   readings
 }
 
-// Returns the solid's planes, facing outward, or none if it has a hollow or too many for a board.
-fn outward_planes(faces: [Face], corners: [Point]) -> List<Plane>? {
-  var planes = List<Plane>()
-  joined = try join_coplanar(faces)
-  for face in take joined {
-    if not face.is_flat() { return none }
-    normal = try face.normal()
-    heights = corners.map(corner => (corner - face.corners[0]).dot(normal))
-    is_outward = heights.all(height => height <= tolerance)
-    if not is_outward and heights.any(height => height < -tolerance) { return none }
-    planes.push(Plane { face, normal: if is_outward { normal } else { -normal } })
-  }
-
-  planes
-}
-
-// A design may split one side into many faces, such as triangles. The largest face of a side goes
-// first, since it gives the truest plane. Areas are rounded so that noise doesn't break their ties.
-fn join_coplanar(faces: [Face]) -> List<Face>? {
-  var sides = List<List<Size>>(), sides_at = List.filled(faces.size, 0)
-  positions: List<Size> = List.filled_by(faces.size, at => at)
-  for first in positions.sorted_by(at => -rounded(faces[at].area.length() * 64.0)) {
-    if sides_at[first] > 0 { continue }
-    if sides.size == max_planes { return none }
-    side = try coplanar_with(faces, first)
-    for at in side { sides_at[at] += 1 }
-    sides.push(side)
-  }
-
-  // A sliver along an edge lies on two planes, and would tilt the one that it isn't part of.
-  for edit side in sides { side.retain(at => sides_at[at] == 1) }
-  sides.retain(side => not side.is_empty())
-  sides.map(side => as_one(faces, side))
-}
-
-// Returns the positions of the faces that are in one plane with the first. A small face's plane is
-// only true nearby, so each round fits it to the faces found so far, and then it reaches farther.
-fn coplanar_with(faces: [Face], first: Size) -> List<Size>? {
-  var found: List<Size> = [first], is_found = List.filled_by(faces.size, at => at == first)
-  for _ in 0..max_rounds {
-    (patch, count) = (as_one(faces, found), found.size)
-    (middle, normal) = (patch.middle(), try patch.truest_normal())
-    for at, face in faces {
-      if is_found[at] or not face.lies_on(middle, normal) { continue }
-      is_found[at] = true
-      found.push(at)
-    }
-
-    if found.size == count { break }
-  }
-
-  found
-}
-
-fn as_one(faces: [Face], positions: [Size]) -> Face {
-  var joined = Face { corners: [], area: Point.zero() }
-  for at in positions {
-    joined.corners.extend(faces[at].corners)
-    joined.area += faces[at].area
-  }
-
-  joined
-}
-
 fn read_as(planes: [Plane], corners: [Point], volume: F64, top: Plane, back: Plane) -> Reading? {
   axes = try axes_of(top, back)
   (width, thickness) = (span_of(corners, axes.backward), span_of(corners, axes.upward))
-  if not is_side(back, width) or not is_side(top, thickness) { return none }
+  if not back.is_side(width) or not top.is_side(thickness) { return none }
 
   // A side can be missing, as it is where two miters meet in a point, but an end can't.
   rightward = axes.rightward
-  ends = planes.filter(plane => not is_side(plane, width) and not is_side(plane, thickness))
+  ends = planes.filter(plane => not plane.is_side(width) and not plane.is_side(thickness))
   [left, right] = ends.sorted_by(plane => plane.normal.dot(rightward)) else return none
   if not (left.normal.dot(rightward) < 0.0 < right.normal.dot(rightward)) { return none }
 
@@ -185,11 +107,6 @@ fn volume_within(faces: [Face]) -> F64 {
   volume.abs()
 }
 
-fn is_side(plane: Plane, span: Span, margin: F64 = tolerance) -> Bool {
-  plane.face.lies_on(span.low, span.direction, margin)
-    or plane.face.lies_on(span.high, span.direction, margin)
-}
-
 fn tip_of(end: Plane, axes: Axes, middle: Point) -> Tip {
   normal = end.normal / end.normal.dot(axes.rightward).abs()
   Tip {
@@ -216,12 +133,11 @@ pub data RoughReading { thinnest: Int, thickest: Int, narrowest: Int, widest: In
 
 // Rounding tilts a small side, which can hide a reading or put its sizes out. These allow for that.
 pub fn rough_readings_of(faces: [Face]) -> List<RoughReading> {
-  corners = faces.flat_map(face => face.corners)
-  planes = outward_planes(faces, corners) else return []
+  Hull { planes, corners } = hull_of(faces) else return []
 
   // Of two opposite sides, the larger is tilted less, so the smaller has nothing to add.
   guides = planes.filter(plane => not planes.any(other => {
-    other.area() > plane.area() and is_side(plane, span_of(corners, other.normal))
+    other.area() > plane.area() and plane.is_side(span_of(corners, other.normal))
   }))
 
   var readings = List<RoughReading>()
@@ -246,8 +162,8 @@ fn read_roughly(planes: [Plane], corners: [Point], top: Plane, back: Plane) -> R
   roll = rounding_error * length / top.area()
 
   ends = planes.count(plane => {
-    not is_side(plane, across, tolerance + roll * thickness)
-      and not is_side(plane, upright, tolerance + pitch * length)
+    not plane.is_side(across, tolerance + roll * thickness)
+      and not plane.is_side(upright, tolerance + pitch * length)
   })
 
   if ends > 2 { return none }
