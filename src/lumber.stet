@@ -171,6 +171,9 @@ pub fn find_wider(list: [Stock], thickness: Size, width: Size) -> Size? {
   if list[at].is_wider(thickness, width) { at } else { none }
 }
 
+// A steel plate under a post has the post's cross section, but nobody should saw it.
+pub fn is_slice(length: Size, thickness: Size) -> Bool { length == 0 or length + slack < thickness }
+
 fn Stock.is_wider(self, thickness: Size, width: Size) -> Bool {
   @has_thickness(thickness) and @width > width
 }

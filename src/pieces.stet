@@ -5,6 +5,7 @@ import ./inches
 import ./links { Linked }
 import ./lumber { Stock }
 import ./measure { Reading }
+import ./rough
 import ./sawing
 import ./surface { Damage, Face }
 
@@ -91,12 +92,12 @@ fn identify(linked: Linked, solid: Size, stocks: [Stock]) -> Finding {
 // The claims are the rules at the end of this file.
 fn identify_shell(faces: [Face], stocks: [Stock]) -> Finding {
   spec measured = measure.readings_of(faces)
-  spec is_doubtful = may_be_full_width(faces, stocks)
+  spec may_be_full_width = rough.may_be_full_width(faces, stocks)
   claim is_listed_if_it_saws_true(result, measured, stocks)
   claim is_the_best_piece_that_saws_true(result, measured, stocks)
-  claim is_ripped_only_if_needed(result, measured, stocks, is_doubtful)
+  claim is_ripped_only_if_needed(result, measured, stocks, may_be_full_width)
   claim is_ripped_from_the_best_lumber(result, measured, stocks)
-  claim misses_no_rip(result, measured, stocks, is_doubtful)
+  claim misses_no_rip(result, measured, stocks, may_be_full_width)
 
   readings = measure.readings_of(faces)
   if crosscut(readings, stocks) is some(piece) { return :piece(piece) }
@@ -111,7 +112,7 @@ fn identify_shell(faces: [Face], stocks: [Stock]) -> Finding {
     rip_and_crosscut(natural, readings, stocks) else return :unrecognized(reason_for(natural))
 
   // Rounded corners can hide a full-width piece. That's slow to rule out, so it comes last.
-  if may_be_full_width(faces, stocks) { return :unrecognized(reason_for(natural)) }
+  if rough.may_be_full_width(faces, stocks) { return :unrecognized(reason_for(natural)) }
   :piece(ripped)
 }
 
@@ -153,12 +154,7 @@ fn piece_for(reading: Reading, stocks: [Stock], extra: Size) -> Piece? {
 
 fn stock_for(reading: Reading, stocks: [Stock]) -> Size? {
   stock = try lumber.find_as_laid(stocks, reading.thickness, reading.width)
-  if is_slice(reading.length, stocks[stock].thickness) { none } else { stock }
-}
-
-// A steel plate under a post has the post's cross section, but nobody should saw it.
-fn is_slice(length: Size, thickness: Size) -> Bool {
-  length == 0 or length + lumber.slack < thickness
+  if lumber.is_slice(reading.length, stocks[stock].thickness) { none } else { stock }
 }
 
 // ## Ripping
@@ -200,20 +196,6 @@ fn lies_flat(reading: Reading) -> Bool { 0 < reading.thickness <= reading.width 
 
 fn is_lengthwise(reading: Reading) -> Bool { reading.width <= reading.length + lumber.slack }
 
-// Returns true if a piece of some lumber could look like this, once its corners were rounded.
-fn may_be_full_width(faces: [Face], stocks: [Stock]) -> Bool {
-  // Most of the ways to lay a solid could be no lumber at all, and needn't search the list.
-  plausible = measure.rough_readings_of(faces).filter(rough => {
-    rough.thinnest <= rough.widest and rough.thinnest <= rough.longest + lumber.slack
-  })
-
-  plausible.any(rough => stocks.any(stock => {
-    rough.thinnest <= stock.thickness <= rough.thickest
-      and rough.narrowest <= stock.width <= rough.widest
-      and not is_slice(rough.longest, stock.thickness)
-  }))
-}
-
 // ## What a shell's finding has to be, apart from the code above
 // Sizes are written out in 64ths, so 2 is 1/32" and 4 is 1/16".
 
@@ -242,16 +224,16 @@ spec fn is_the_best_piece_that_saws_true(
   }
 }
 
-// A solid isn't ripped if it has some lumber's size, or if there's a doubt that it had before its
-// corners were rounded.
+// A solid isn't ripped if it has some lumber's size, or may have had before its corners were
+// rounded.
 spec fn is_ripped_only_if_needed(
   found: Finding,
   readings: [Reading],
   stocks: [Stock],
-  is_doubtful: Bool,
+  may_be_full_width: Bool,
 ) -> Bool {
   if found is :piece(piece) and piece.ripped_to is not none {
-    not is_doubtful and every reading in readings { not is_lumber(reading, stocks) }
+    not may_be_full_width and every reading in readings { not is_lumber(reading, stocks) }
   }
 }
 
@@ -266,17 +248,17 @@ spec fn is_ripped_from_the_best_lumber(
   }
 }
 
-// Unless there's that doubt, a solid is only left with no lumber, or as no board, if there's none
-// to rip it from or its rip doesn't saw true.
+// A solid is only left with no lumber, or as no board, if it may be a rounded full-width piece, if
+// there's no lumber to rip it from, or if its rip doesn't saw true.
 spec fn misses_no_rip(
   found: Finding,
   readings: [Reading],
   stocks: [Stock],
-  is_doubtful: Bool,
+  may_be_full_width: Bool,
 ) -> Bool {
   if found is :unrecognized(:no_lumber(_, _) | :not_a_board)
       and natural_reading(readings) is some(natural) {
-    is_doubtful or not can_rip_and_saw(natural, readings, stocks)
+    may_be_full_width or not can_rip_and_saw(natural, readings, stocks)
   }
 }
 

@@ -6,9 +6,6 @@
 // How far a corner may be from a plane that it lies on, in inches.
 pub const tolerance = 1.0 / 300.0
 
-// How far two corners can move apart when their coordinates are rounded to 0.001".
-pub const rounding_error = 0.001733
-
 // Rounding goes up from here, and not from a half. A length such as 12 1/32" is exactly halfway
 // between two sixteenths, and noise would send it to one or the other.
 const round_up_from = 0.4683

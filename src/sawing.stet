@@ -29,8 +29,10 @@ pub fn gives(drawn: Block, stock: Stock, length: Size, cuts: Cuts) -> Bool {
     if not ((corner - wanted[at]).length() <= max_miss) { return false }
   }
 
+  if not (sawn.has_wood_at_center() and sawn.ends_spare_each_edge(max_crossing)) { return false }
+
   // Steep cuts that cross by only a hair can still take a good deal off a long point.
-  sawn.ends_stay_apart(max_crossing) and (sawn.remaining_length() - drawn.length).abs() <= max_miss
+  (sawn.remaining_length() - drawn.length).abs() <= max_miss
 }
 
 fn saw(stock: Stock, length: Size, cuts: Cuts) -> Block {
@@ -97,17 +99,19 @@ fn Tip.farthest_of(self, outline: [(F64, F64)]) -> F64 {
   reaches.max_by(reach => reach) else panic("the ends stay apart, so some wood is left")
 }
 
-pub fn Block.center_line(self) -> F64 { @left.reach + @right.reach }
+fn Block.center_line(self) -> F64 { @left.reach + @right.reach }
 
 pub fn Block.volume(self) -> F64 { @thickness * @width * @center_line() }
 
-// Returns true if there's wood between the ends, except within `margin` of a long edge.
-pub fn Block.ends_stay_apart(self, margin: F64) -> Bool {
+pub fn Block.has_wood_at_center(self) -> Bool { @center_line() > tolerance }
+
+// Returns true unless the ends meet more than `margin` inside a long edge.
+pub fn Block.ends_spare_each_edge(self, margin: F64) -> Bool {
   taper = Slope {
     back: @left.slope.back + @right.slope.back,
     top: @left.slope.top + @right.slope.top,
   }
 
   shortest_edge = @center_line() - overhang_of(taper, @thickness, @width)
-  @center_line() > tolerance and shortest_edge >= -margin * taper.back.hypot(taper.top)
+  shortest_edge >= -margin * taper.back.hypot(taper.top)
 }
