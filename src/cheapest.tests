@@ -1,5 +1,5 @@
 import random
-import ./by_hand { Job }
+import ./testing/by_hand { Job }
 
 fn expect_least_possible(job: Job) {
   boards = pack(job.parts, job.lengths, job.saw)

@@ -1,5 +1,5 @@
 import random
-import ./by_hand
+import ./testing/by_hand
 
 test "a piece goes back to an earlier board, unless its gap would crowd that board's pieces" {
   parts = [

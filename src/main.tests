@@ -6,7 +6,7 @@ import server/scenarios {
   CommandResult, check_all_or_nothing, check_concurrent, read_file_bytes, run_command, write_file,
 }
 import ./drafting { Shape, board, geometry_of, sawn, slab }
-import ./printout
+import ./testing/printout
 
 const yard = "name,thickness,width\n2x4,1.5,3.5\n2x6,1 1/2,5 1/2\n"
 

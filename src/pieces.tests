@@ -2,27 +2,9 @@ import random
 import vectors { vec3 }
 import ./cuts { End }
 import ./drafting { Shape, Slope, board, geometry_of, prism, sawn, slab }
-import ./links
 import ./model { Point }
 import ./spans
-
-fn yard() -> List<Stock> {
-  lumber.parse("name,thickness,width\n2x4,1.5,3.5\n2x6,1.5,5.5\n2x10,1.5,9.25\n4x4,3.5,3.5\n")
-}
-
-fn finding_for(shape: Shape) -> Finding {
-  identify_all(links.check(geometry_of([shape])), yard())[0]
-}
-
-fn summary(shape: Shape) -> Text {
-  match finding_for(shape) {
-    :piece(piece) => {
-      ripped = piece.ripped_to.map(width => " ripped to {inches.format(width)},") else ""
-      "{yard()[piece.stock].name}{ripped} {inches.format(piece.length)}"
-    }
-    :unrecognized(reason) => "{reason}"
-  }
-}
+import ./testing/findings { finding_for, finding_in, stocks_of, summary, usual_stocks }
 
 test "the long direction is the length, if the list allows it" {
   expect summary(board(1.5, 5.5, 96.0)) == "2x6 96\""
@@ -47,9 +29,8 @@ test "a post that's drawn a little off square is the same piece either way" {
 }
 
 test "lumber of just the drawn size wins over an earlier line that's 1/32\" off" {
-  list = lumber.parse("name,thickness,width\ndry,3.5,3.5\nwet,3.5,3 17/32\n")
-  post = links.check(geometry_of([board(3.5, 3.53125, 96.0)]))
-  expect identify_all(post, list) == [:piece(Piece(1, 96 * 64, Cuts {}))]
+  stocks = stocks_of("dry,3.5,3.5\nwet,3.5,3 17/32")
+  expect finding_for(board(3.5, 3.53125, 96.0), stocks) == :piece(Piece(1, 96 * 64, Cuts {}))
 }
 
 // Makes one solid of a 96" 2x6 and another slab, whose caps become loops of its bottom and top.
@@ -58,7 +39,7 @@ fn finding_with_loops(outline: [(F64, F64)]) -> Finding {
   var geometry = geometry_of([Shape { faces: outside.faces + slab(outline, 1.5).faces }])
   geometry.faces = [[0, 6], [1, 7], [2], [3], [4], [5], [8], [9], [10], [11]]
   geometry.solids[0].truncate(10)
-  identify_all(links.check(geometry), yard())[0]
+  finding_in(geometry)
 }
 
 test "a board with a hole through it is sound, but it's no plain board" {
@@ -204,11 +185,11 @@ test "a triangle with a square end and a miter of up to 60° is listed, however 
     width = random_size(edit rng, 1.0 / 32.0, 12.0)
     thickness = random_size(edit rng, 1.0 / 32.0, width)
     longest = width * F64(60).to_radians().tan()
-    list = lumber.parse("name,thickness,width\nany,{thickness},{width}\n")
+    stocks = stocks_of("any,{thickness},{width}")
     for length in [thickness, random_size(edit rng, thickness, longest), longest] {
       shape = slab([(0.0, 0.0), (length, 0.0), (0.0, width)], thickness)
-      findings = identify_all(links.check(geometry_of([shape, motion.apply(shape)])), list)
-      expect findings[0] is :piece(_) and findings[1] == findings[0]
+      found = finding_for(shape, stocks)
+      expect found is :piece(_) and finding_for(motion.apply(shape), stocks) == found
     }
   }
 }
@@ -235,7 +216,7 @@ test "moving or rotating a board whose two cuts meet never changes its piece" (
     // The corners at its tip may be a hair apart, so it's linked before a move can merge them.
     var moved = geometry_of([shape])
     moved.points = motion.apply(Shape { faces: [moved.points] }).faces[0]
-    expect identify_all(links.check(moved), yard()) == [finding_for(shape)]
+    expect finding_in(moved) == finding_for(shape)
   }
 }
 
@@ -307,8 +288,7 @@ test "or if the rip would be a slice, or nothing, or no narrower than its lumber
     ("a,1 31/64,1 1/2\nb,1 7/16,1 31/64", board(1.47, 1.47, 1.4, right: sawn(3.0, 0.0))),
   )
 
-  list = lumber.parse("name,thickness,width\n{sizes}\n")
-  expect identify_all(links.check(geometry_of([shape])), list) is [:unrecognized(:no_lumber(_, _))]
+  expect finding_for(shape, stocks_of(sizes)) is :unrecognized(:no_lumber(_, _))
 }
 
 // Widths in 128ths of an inch often fall exactly halfway between two marks.
@@ -332,13 +312,13 @@ test "moving or rotating a ripped board never changes its piece" (
 
 // Follows the owner's words for a long board, whose sizes are whole 64ths. Returns a line and a
 // rip.
-fn by_the_owner(list: [Stock], thickness: Size, width: Size) -> (Size, Size)? {
+fn by_the_owner(stocks: [Stock], thickness: Size, width: Size) -> (Size, Size)? {
   var best: Size? = none
-  for at, stock in list {
+  for at, stock in stocks {
     miss = (stock.thickness - thickness).abs()
     if miss > 2 or stock.width <= width { continue }
     if best is some(so_far) {
-      rival = list[so_far]
+      rival = stocks[so_far]
       if stock.width > rival.width { continue }
       if stock.width == rival.width and miss >= (rival.thickness - thickness).abs() { continue }
     }
@@ -351,19 +331,19 @@ fn by_the_owner(list: [Stock], thickness: Size, width: Size) -> (Size, Size)? {
 
 test "a board gets the lumber and the rip that the owner would choose" (seed: u32) {
   var rng = random.new(u64(seed))
-  list = List.filled_by(1 + rng.below(8), at => {
+  stocks = List.filled_by(1 + rng.below(8), at => {
     Stock { name: "{at}", thickness: 61 + rng.below(7), width: 70 + 3 * rng.below(8) }
   })
 
   for _ in 0..10 {
     (thickness, width) = (60 + rng.below(9), 68 + rng.below(28))
     shape = board(F64(thickness) / 64.0, F64(width) / 64.0, 48.0)
-    found = identify_all(links.check(geometry_of([shape])), list)[0]
-    if list.any(
+    found = finding_for(shape, stocks)
+    if stocks.any(
       stock => max((stock.thickness - thickness).abs(), (stock.width - width).abs()) <= 2
     ) {
       expect found is :piece(piece) and piece.ripped_to is none
-    } else if by_the_owner(list, thickness, width) is some((stock, ripped)) {
+    } else if by_the_owner(stocks, thickness, width) is some((stock, ripped)) {
       expect found == :piece(Piece(stock, 48 * 64, Cuts {}, ripped))
     } else {
       expect found == :unrecognized(:no_lumber(thickness, width))
@@ -503,7 +483,7 @@ test "rotating and rounding a solid with flat faces never damages it" (seed: u32
   // It's linked first, since rounding may merge two of its corners.
   var geometry = geometry_of([slab(outline, 0.02 + reach * rng.float())])
   geometry.points = to_thousandths(motion.apply(Shape { faces: [geometry.points] })).faces[0]
-  expect identify_all(links.check(geometry), yard())[0] is not :unrecognized(:damaged(_))
+  expect finding_in(geometry) is not :unrecognized(:damaged(_))
 }
 
 table Band | runs: List<(Size, Size)> {
@@ -541,7 +521,7 @@ fn finding_when_rounded(faces: [List<List<Point>>]) -> Finding {
   }
 
   geometry.solids[0].truncate(faces.size)
-  identify_all(links.check(geometry), yard())[0]
+  finding_in(geometry)
 }
 
 // So few digits can put a tenth of a degree on an end, so the angles aren't compared.
@@ -574,8 +554,7 @@ test "so does one whose largest faces are thin frames or Ls" {
 // ## Rounded corners never make a rip
 
 // Thin lumber gives a short piece more ways to be ripped.
-const mixed_yard = """
-  name,thickness,width
+const mixed_lumber = """
   4x4,3.5,3.5
   4x6,3.5,5.5
   2x12,1.5,11.25
@@ -587,14 +566,14 @@ const mixed_yard = """
   """
 
 // The shape is linked first, since rounding may merge two of its corners.
-fn findings_when_exported(shape: Shape, list: [Stock], edit rng: random.Rng) -> List<Finding> {
+fn findings_when_exported(shape: Shape, stocks: [Stock], edit rng: random.Rng) -> List<Finding> {
   var geometry = geometry_of([shape])
   drawn = Shape { faces: [geometry.points] }
   List.filled_by(10, _ => {
     axis = vec3(rng.float() - 0.5, rng.float() - 0.5, rng.float() - 0.5)
     placed = drawn.rotated(axis, rng.float() * 360.0).moved(axis * 1000.0)
     geometry.points = to_thousandths(placed).faces[0]
-    identify_all(links.check(geometry), list)[0]
+    finding_in(geometry, stocks)
   })
 }
 
@@ -623,16 +602,16 @@ fn random_short_board(edit rng: random.Rng, thickness: F64, width: F64) -> Shape
 
 test "a full-width piece is never ripped once it's rotated and rounded" (seed: u32) {
   var rng = random.new(u64(seed))
-  list = lumber.parse(mixed_yard)
-  for at, stock in list {
+  stocks = stocks_of(mixed_lumber)
+  for at, stock in stocks {
     (thickness, width) = (F64(stock.thickness) / 64.0, F64(stock.width) / 64.0)
     shape = random_short_board(edit rng, thickness, width)
-    [:piece(drawn)] = identify_all(links.check(geometry_of([shape])), list) else continue
+    :piece(drawn) = finding_for(shape, stocks) else continue
 
     // A slice may happen to pass for thinner lumber, but it isn't drawn at that lumber's size.
     length = spans.span_of(shape.faces.flatten(), vec3(1.0, 0.0, 0.0)).size()
     if drawn.ripped_to is not none or (drawn.stock != at and length < thickness) { continue }
-    for found in findings_when_exported(shape, list, edit rng) {
+    for found in findings_when_exported(shape, stocks, edit rng) {
       expect not (found is :piece(piece) and piece.ripped_to is not none)
     }
   }
@@ -645,7 +624,7 @@ test "nor is a slanted sheet, or a thin slant of a post" {
   (thickness, width, edge) = each((1.5, 9.25, 0.011), (3.5, 5.5, 0.45))
   shape = board(thickness, width, edge, sawn(56.0, 0.0), sawn(-56.0, 0.0))
   for _ in 0..30 {
-    for found in findings_when_exported(shape, lumber.parse(mixed_yard), edit rng) {
+    for found in findings_when_exported(shape, stocks_of(mixed_lumber), edit rng) {
       expect not (found is :piece(piece) and piece.ripped_to is not none)
     }
   }
@@ -659,7 +638,7 @@ test "a rip that's only nearly a full-width piece is still ripped" {
     board(1.5, 9.1875, 2.0, sawn(45.0, 10.0), sawn(-45.0, -10.0)),
   )
 
-  for found in [finding_for(shape)] + findings_when_exported(shape, yard(), edit rng) {
+  for found in [finding_for(shape)] + findings_when_exported(shape, usual_stocks, edit rng) {
     expect found is :piece(piece) and piece.ripped_to is not none
   }
 }
@@ -669,10 +648,10 @@ test "a triangle with a miter of up to 60° keeps its lumber once it's rotated a
 ) {
   var rng = random.new(u64(seed))
   width = [3.5, 5.5, 9.25, 11.25][rng.below(4)]
-  list = lumber.parse("name,thickness,width\nany,1.5,{width}\n")
+  stocks = stocks_of("any,1.5,{width}")
   for longest in [2.5, width * 1.73] {
     shape = slab([(0.0, 0.0), (random_size(edit rng, 1.5, longest), 0.0), (0.0, width)], 1.5)
-    for found in findings_when_exported(shape, list, edit rng) {
+    for found in findings_when_exported(shape, stocks, edit rng) {
       expect found is :piece(piece) and piece.ripped_to is none
     }
   }

@@ -1,5 +1,5 @@
 import random
-import ./by_hand { Job }
+import ./testing/by_hand { Job }
 import ./cuts { Cuts, End }
 import ./pieces { Piece }
 

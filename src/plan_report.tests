@@ -1,6 +1,7 @@
 import ./cuts { Cuts }
 import ./fitting { Saw }
 import ./pieces { Finding, Piece }
+import ./testing/printout { table_with }
 
 const stocks: List<Stock> = [
   Stock { name: "2x4", thickness: 96, width: 224 },
@@ -55,14 +56,6 @@ test "an empty part is omitted" {
     Plan: 1 piece from 1 board, 0 left out, 0 unrecognized
 
     """
-}
-
-// The cells of each row under the heading that has this word in it.
-fn table_with(word: Str, output: Str) -> List<List<Text>> {
-  section = output.split_text("\n\n").first_where(part => part.contains(word)) else return []
-  section.lines()[1..].map(line => {
-    line.split_text("  ").filter(cell => not cell.is_blank()).map(cell => copy cell.trim())
-  })
 }
 
 test "each board to saw is called what the cut list calls its pieces" (picks: List<(u8, u8, u8)>) {

@@ -1,5 +1,5 @@
 import ./pieces { Finding }
-import ./printout { Settings }
+import ./testing/printout { Settings }
 
 const stocks: List<Stock> = [
   Stock { name: "2x4", thickness: 96, width: 224 },

@@ -3,11 +3,10 @@
 import random
 import extra/space
 import ./cut_list
-import ./drafting { Shape, board, geometry_of, slab }
-import ./links
-import ./pieces
-import ./printout { Line, Settings }
+import ./drafting { Shape, board, slab }
+import ./testing/printout { Line, Settings }
 import ./report
+import ./testing/findings { finding_for, stocks_of }
 
 const yard: List<(Text, F64, F64)> = [
   ("2x6", 1.5, 5.5),
@@ -20,11 +19,10 @@ const yard: List<(Text, F64, F64)> = [
 ]
 
 fn printed_for(design: Shape) -> Text {
-  rows = yard.map(((name, thickness, width)) => "{name},{thickness},{width}\n")
-  stocks = lumber.parse("name,thickness,width\n{rows.join("")}")
+  stocks =
+    stocks_of(yard.map(((name, thickness, width)) => "{name},{thickness},{width}").join("\n"))
   placed = design.rotated(vec3(1.0, 2.0, 3.0), 77.0).moved(vec3(100.0, -200.0, 50.0))
-  findings = pieces.identify_all(links.check(geometry_of([placed])), stocks)
-  report.cut_list(cut_list.build(findings), stocks)
+  report.cut_list(cut_list.build([finding_for(placed, stocks)]), stocks)
 }
 
 fn line_for(design: Shape) -> Line? { printout.lines_of(printed_for(design)).first() }

@@ -1,6 +1,6 @@
 // Plans a lumber order slowly, from the owner's words and with none of the code that does it.
-import ./fitting { Board, Part, Saw }
-import ./lumber { Feet }
+import ../fitting { Board, Part, Saw }
+import ../lumber { Feet }
 
 // One lumber's pieces and what it's sold in. Each part's label is its position.
 pub data Job { parts: List<Part>, lengths: List<Feet>, saw: Saw }

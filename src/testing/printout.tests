@@ -1,4 +1,4 @@
-// Reads a printed cut list back as a person would, with none of the code that wrote it.
+// Reads a printed cut list or plan back as a person would, with none of the code that wrote it.
 
 // One line of the table. The rip and the length are in inches, and the solids are numbered from 1.
 pub data Line {
@@ -17,7 +17,15 @@ pub data Settings { miter: F64 = 0.0, bevel: F64 = 0.0 }
 
 pub fn lines_of(printed: Str) -> List<Line> {
   if not printed.starts_with("Label ") { return [] }
-  printed.cut_text("\n\n").0.lines()[1..].map(text => read_line(text))
+  table_with("Label", printed).map(cells => read_line(cells))
+}
+
+// The cells of each row, in the first table that has this word in it.
+pub fn table_with(word: Str, printed: Str) -> List<List<Text>> {
+  section = printed.split_text("\n\n").first_where(part => part.contains(word)) else return []
+  section.lines()[1..].map(line => {
+    line.split_text("  ").filter(cell => not cell.is_blank()).map(cell => copy cell.trim())
+  })
 }
 
 // Each unrecognized solid's number, and the reason that's given for it.
@@ -35,8 +43,7 @@ pub fn totals_of(printed: Str) -> List<Int> {
   last.words().filter_map(word => word.replace(",", "").to_int())
 }
 
-fn read_line(text: Str) -> Line {
-  cells = text.split_text("  ").map(cell => cell.trim()).filter(cell => not cell.is_empty())
+fn read_line(cells: [Text]) -> Line {
   [label, quantity, lumber, length, left, right, solids] = cells else panic("it has seven columns")
   (name, width) = lumber.cut_text(" ripped to ")
   Line {
