@@ -6,6 +6,7 @@ import server/scenarios {
   CommandResult, check_all_or_nothing, check_concurrent, read_file_bytes, run_command, write_file,
 }
 import ./drafting { Shape, board, geometry_of, sawn, slab }
+import ./testing/placing { random_motion, to_thousandths }
 import ./testing/printout
 
 const yard = "name,thickness,width\n2x4,1.5,3.5\n2x6,1 1/2,5 1/2\n"
@@ -281,10 +282,7 @@ test "boards that come to a point are listed, grouped and labeled by their lines
 }
 
 fn scattered(shapes: [Shape], edit rng: random.Rng) -> List<Shape> {
-  shapes.map(shape => {
-    axis = vec3(rng.float() - 0.5, rng.float() - 0.5, rng.float() - 0.5)
-    shape.moved(axis * 10_000.0).rotated(axis, rng.float() * 360.0)
-  })
+  shapes.map(shape => random_motion(edit rng).within(5000.0).apply(shape))
 }
 
 test "scattering the sample deck's solids changes nothing in its list" (seed: u32) {
@@ -994,12 +992,8 @@ test "a plan buys a board for each width, even where one would be long enough" w
 
 // ## Coarse coordinates
 
-// Turns a shape about z and then x, and rounds its corners to 0.001".
-fn exported(shape: Shape, about_z: F64, about_x: F64) -> Shape {
-  shape
-    .rotated(vec3(0.0, 0.0, 1.0), about_z)
-    .rotated(vec3(1.0, 0.0, 0.0), about_x)
-    .map_corners(corner => corner.map(inches => (inches * 1000.0).round() / 1000.0))
+fn turned_and_rounded(shape: Shape, about_z: F64, about_x: F64) -> Shape {
+  to_thousandths(shape.rotated(vec3(0.0, 0.0, 1.0), about_z).rotated(vec3(1.0, 0.0, 0.0), about_x))
 }
 
 // A 96" 2x12, whose top is a rectangle and an L. The L's inner corner is raised by `lift`.
@@ -1038,9 +1032,9 @@ test "a rotated board or steel angle with an L-shaped face isn't damaged" with s
     write_file("yard", sample_yard)
     write_file("deck", model_of([
       seamed,
-      exported(seamed, 30.0, 20.0),
+      turned_and_rounded(seamed, 30.0, 20.0),
       angle,
-      exported(angle, 45.0, 0.0),
+      turned_and_rounded(angle, 45.0, 0.0),
     ]))
     expect run_command("cut deck yard") == CommandResult { stdout }
   })
@@ -1048,7 +1042,10 @@ test "a rotated board or steel angle with an L-shaped face isn't damaged" with s
 
 test "that board is damaged if a corner of its L is raised 1/16\"" with scenarios {
   with_tool(() => {
-    write_file("deck", model_of([seamed_board(0.0625), exported(seamed_board(0.0625), 30.0, 20.0)]))
+    write_file("deck", model_of([
+      seamed_board(0.0625),
+      turned_and_rounded(seamed_board(0.0625), 30.0, 20.0),
+    ]))
     ran = run_command("cut deck yard")
     expect ran.exit_code == 1
     expect printout.unrecognized_of(ran.stdout)
@@ -1060,7 +1057,7 @@ test "a rotated triangle of 2x12 shares its twin's line, and isn't a rip of 2x4"
   triangle = slab([(0.0, 0.0), (2.0, 0.0), (0.0, 11.25)], 1.5)
   with_tool(() => {
     write_file("yard", sample_yard)
-    write_file("deck", model_of([triangle, exported(triangle, 50.0, 35.0)]))
+    write_file("deck", model_of([triangle, turned_and_rounded(triangle, 50.0, 35.0)]))
     ran = run_command("cut deck yard --plan")
     expect ran.exit_code == 0
     expect ran.stdout.lines()[1] == "A        2  2x12    2\"      square    miter 10.1° back  1-2"

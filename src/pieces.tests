@@ -5,6 +5,9 @@ import ./drafting { Shape, Slope, board, geometry_of, prism, sawn, slab }
 import ./model { Point }
 import ./spans
 import ./testing/findings { finding_for, finding_in, stocks_of, summary, usual_stocks }
+import ./testing/placing {
+  Motion, exported, linked_and_moved, random_motion, rounded, to_thousandths,
+}
 
 test "the long direction is the length, if the list allows it" {
   expect summary(board(1.5, 5.5, 96.0)) == "2x6 96\""
@@ -96,15 +99,6 @@ test "a sawn board gives back its length and settings" (left: Setting, right: Se
 }
 
 // ## Moving and rotating
-
-data Motion { axis: [i8; 3], hundredths: u16, offset: [i32; 3] }
-
-// The offset reaches half a billion inches.
-fn Motion.apply(self, shape: Shape) -> Shape {
-  axis = vec3(F64(@axis[0]) + 0.5, F64(@axis[1]), F64(@axis[2]))
-  offset = vec3(F64(@offset[0]), F64(@offset[1]), F64(@offset[2])) / 4.3
-  shape.rotated(axis, F64(@hundredths) / 100.0).moved(offset)
-}
 
 type Section = Int where 0 <= it < 4
 
@@ -212,11 +206,7 @@ test "moving or rotating a board whose two cuts meet never changes its piece" (
     // Parallel ends would leave no solid between them.
     if taper == 0.0 { continue }
     shape = board(thickness, width, taper / 2.0, a, b)
-
-    // The corners at its tip may be a hair apart, so it's linked before a move can merge them.
-    var moved = geometry_of([shape])
-    moved.points = motion.apply(Shape { faces: [moved.points] }).faces[0]
-    expect finding_in(moved) == finding_for(shape)
+    expect finding_in(linked_and_moved(shape, motion)) == finding_for(shape)
   }
 }
 
@@ -383,11 +373,6 @@ fn in_triangles(shape: Shape) -> Shape {
 
 fn even_shares(count: Size) -> List<F64> { List.filled_by(count - 1, i => F64(i + 1) / F64(count)) }
 
-// Some programs export no more digits than these.
-fn to_thousandths(shape: Shape) -> Shape {
-  shape.map_corners(corner => corner.map(inches => (inches * 1000.0).round() / 1000.0))
-}
-
 test "a stud with seams beside its edges is still listed" {
   expect summary(with_seams(board(1.5, 3.5, 36.0), [1.002, 1.998], [])) == "2x4 36\""
 }
@@ -459,13 +444,11 @@ test "a hanger or flashing is no plain board, however it's rotated and rounded" 
     (0.0, 7.0),
   ]
   flashing = [(0.0, 0.0), (4.0, 0.0), (4.0, 0.02), (0.02, 0.02), (0.02, 2.0), (0.0, 2.0)]
-  offset =
-    vec3(F64(motion.offset[0] % 3000), F64(motion.offset[1] % 3000), F64(motion.offset[2] % 3000))
   for shape in [slab(hanger, 2.0), slab(flashing, 120.0)] {
-    placed = Motion { ..motion, offset: [0; 3] }.apply(shape).moved(offset)
+    placed = motion.within(3000.0).apply(shape)
     for coarse in [
       to_thousandths(placed),
-      placed.map_corners(corner => corner.map(inches => (inches * 1e4).round() / 1e4)),
+      placed.map_corners(corner => rounded(corner, parts: 1e4)),
       placed.map_corners(corner => corner.to_f32().to_f64()),
     ] {
       expect finding_for(coarse) == :unrecognized(:not_a_board)
@@ -479,11 +462,8 @@ test "rotating and rounding a solid with flat faces never damages it" (seed: u32
   (reach, gauge) = (F64(10).pow(3.0 * rng.float() - 1.0), F64(10).pow(-2.0 * rng.float()))
   path = List.filled_by(2 + rng.below(12), _ => (reach * rng.float(), reach * rng.float()))
   outline = path + path.reversed().map(((x, y)) => (x + gauge, y + gauge))
-
-  // It's linked first, since rounding may merge two of its corners.
-  var geometry = geometry_of([slab(outline, 0.02 + reach * rng.float())])
-  geometry.points = to_thousandths(motion.apply(Shape { faces: [geometry.points] })).faces[0]
-  expect finding_in(geometry) is not :unrecognized(:damaged(_))
+  shape = slab(outline, 0.02 + reach * rng.float())
+  expect finding_in(exported(shape, motion)) is not :unrecognized(:damaged(_))
 }
 
 table Band | runs: List<(Size, Size)> {
@@ -565,16 +545,11 @@ const mixed_lumber = """
   lattice,0.25,5.5
   """
 
-// The shape is linked first, since rounding may merge two of its corners.
 fn findings_when_exported(shape: Shape, stocks: [Stock], edit rng: random.Rng) -> List<Finding> {
-  var geometry = geometry_of([shape])
-  drawn = Shape { faces: [geometry.points] }
-  List.filled_by(10, _ => {
-    axis = vec3(rng.float() - 0.5, rng.float() - 0.5, rng.float() - 0.5)
-    placed = drawn.rotated(axis, rng.float() * 360.0).moved(axis * 1000.0)
-    geometry.points = to_thousandths(placed).faces[0]
-    finding_in(geometry, stocks)
-  })
+  List.filled_by(
+    10,
+    _ => finding_in(exported(shape, random_motion(edit rng).within(500.0)), stocks),
+  )
 }
 
 fn random_angle(edit rng: random.Rng) -> F64 {

@@ -4,6 +4,7 @@ import random
 import extra/space
 import ./cut_list
 import ./drafting { Shape, board, slab }
+import ./testing/placing { rotation }
 import ./testing/printout { Line, Settings }
 import ./report
 import ./testing/findings { finding_for, stocks_of }
@@ -35,9 +36,8 @@ fn sizes_of(line: Line) -> (F64, F64) {
 
 // How far behind its long point a cut is, at each of these (y, z) places in the lumber's section.
 fn setbacks(settings: Settings, section: [(F64, F64)]) -> List<F64> {
-  blade = Shape { faces: [[vec3(1.0, 0.0, 0.0)]] }
-  tilted = blade.rotated(vec3(0.0, 1.0, 0.0), settings.bevel)
-  normal = tilted.rotated(vec3(0.0, 0.0, 1.0), -settings.miter).faces[0][0]
+  tilted = rotation(vec3(0.0, 1.0, 0.0), settings.bevel).rotate(vec3(1.0, 0.0, 0.0))
+  normal = rotation(vec3(0.0, 0.0, 1.0), -settings.miter).rotate(tilted)
   reaches = section.map(((y, z)) => -(normal.y * y + normal.z * z) / normal.x)
   reaches.map(reach => largest(reaches) - reach)
 }
