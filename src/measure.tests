@@ -2,6 +2,7 @@ import vectors { vec3 }
 import ./drafting { Shape, Slope, board, geometry_of, prism, sawn, slab }
 import ./links
 import ./surface
+import ./testing/shapes { in_triangles }
 
 fn all_readings(shape: Shape) -> List<Reading> {
   readings_of(surface.faces_of(links.check(geometry_of([shape])), 0))
@@ -50,13 +51,7 @@ test "two miters may meet in a point" {
 }
 
 test "split faces and split edges change nothing" {
-  var triangles = Shape { faces: [] }
-  for face in board(1.5, 5.5, 96.0).faces {
-    triangles.faces.push([face[0], face[1], face[2]])
-    triangles.faces.push([face[0], face[2], face[3]])
-  }
-
-  expect as_2x6(triangles) == [(96.0, Cuts {})]
+  expect as_2x6(in_triangles(board(1.5, 5.5, 96.0))) == [(96.0, Cuts {})]
   split = slab([(0.0, 0.0), (30.0, 0.0), (96.0, 0.0), (96.0, 5.5), (0.0, 5.5)], 1.5)
   expect as_2x6(split) == [(96.0, Cuts {})]
 }

@@ -1,12 +1,15 @@
 import random
 import vectors { vec3 }
 import ./cuts { End }
-import ./drafting { Shape, Slope, board, geometry_of, prism, sawn, slab }
-import ./model { Point }
+import ./drafting { Shape, Slope, board, prism, sawn, slab }
+import ./model { Geometry, Point }
 import ./spans
 import ./testing/findings { finding_for, finding_in, stocks_of, summary, usual_stocks }
 import ./testing/placing {
   Motion, exported, linked_and_moved, random_motion, rounded, to_thousandths,
+}
+import ./testing/shapes {
+  Section, Setting, board_by_edge, in_triangles, random_size, solid_with_loops, taper,
 }
 
 test "the long direction is the length, if the list allows it" {
@@ -37,24 +40,27 @@ test "lumber of just the drawn size wins over an earlier line that's 1/32\" off"
 }
 
 // Makes one solid of a 96" 2x6 and another slab, whose caps become loops of its bottom and top.
-fn finding_with_loops(outline: [(F64, F64)]) -> Finding {
-  outside = slab([(0.0, 0.0), (96.0, 0.0), (96.0, 5.5), (0.0, 5.5)], 1.5)
-  var geometry = geometry_of([Shape { faces: outside.faces + slab(outline, 1.5).faces }])
-  geometry.faces = [[0, 6], [1, 7], [2], [3], [4], [5], [8], [9], [10], [11]]
-  geometry.solids[0].truncate(10)
-  finding_in(geometry)
+fn board_and_slab(outline: [(F64, F64)]) -> Geometry {
+  outside = slab([(0.0, 0.0), (96.0, 0.0), (96.0, 5.5), (0.0, 5.5)], 1.5).faces
+  inside = slab(outline, 1.5).faces
+  caps: List<List<List<Point>>> = [[outside[0], inside[0]], [outside[1], inside[1]]]
+  solid_with_loops(caps + (outside[2..] + inside[2..]).map(side => List.filled(1, side)))
 }
 
 test "a board with a hole through it is sound, but it's no plain board" {
-  expect finding_with_loops([(10.0, 2.0), (10.0, 3.0), (11.0, 3.0), (11.0, 2.0)])
+  expect finding_in(board_and_slab([(10.0, 2.0), (10.0, 3.0), (11.0, 3.0), (11.0, 2.0)]))
     == :unrecognized(:not_a_board)
 }
 
 // Each of these is one shell, and all of its faces lie on a board's six planes.
 test "nor is a paper-thin sleeve, or two boards that share their wide faces" {
-  expect finding_with_loops([(0.002, 0.002), (0.002, 5.498), (95.998, 5.498), (95.998, 0.002)])
-    == :unrecognized(:not_a_board)
-  expect finding_with_loops([(0.0001, 0.0), (96.0001, 0.0), (96.0001, 5.5), (0.0001, 5.5)])
+  expect finding_in(board_and_slab([
+    (0.002, 0.002),
+    (0.002, 5.498),
+    (95.998, 5.498),
+    (95.998, 0.002),
+  ])) == :unrecognized(:not_a_board)
+  expect finding_in(board_and_slab([(0.0001, 0.0), (96.0001, 0.0), (96.0001, 5.5), (0.0001, 5.5)]))
     == :unrecognized(:not_a_board)
 }
 
@@ -82,13 +88,6 @@ test "nor is a board with a loose film on it" {
 
 // ## Sawing what the list says
 
-type Tenths = Int where -600 <= it <= 600
-data Setting { miter: Tenths, bevel: Tenths }
-
-fn Setting.slope(self) -> Slope { sawn(F64(@miter) / 10.0, F64(@bevel) / 10.0) }
-
-fn Setting.end(self) -> End { End { miter: @miter, bevel: @bevel } }
-
 test "a sawn board gives back its length and settings" (left: Setting, right: Setting, extra: u8) {
   shape = board(1.5, 5.5, 20.0 + F64(extra) / 7.0, left.slope(), right.slope())
   xs = shape.faces.flat_map(face => face.map(corner => corner.x)).sorted_by(x => x)
@@ -99,8 +98,6 @@ test "a sawn board gives back its length and settings" (left: Setting, right: Se
 }
 
 // ## Moving and rotating
-
-type Section = Int where 0 <= it < 4
 
 // Lengths in 64ths and angles in 20ths of a degree often fall exactly halfway between two marks.
 test "moving or rotating a board never changes its piece" (
@@ -117,12 +114,8 @@ test "moving or rotating a board never changes its piece" (
 }
 
 test "nor does it change a tie, a cube, a wedge or a warped board" (motion: Motion) {
-  var warped = Shape { faces: [] }
-  for face in board(1.5, 5.5, 48.0).faces {
-    corners = face.map(p => if p == vec3(48.0, 2.75, 0.75) { vec3(48.002, p.y, p.z) } else { p })
-    warped.faces.push([corners[0], corners[1], corners[2]])
-    warped.faces.push([corners[0], corners[2], corners[3]])
-  }
+  warped = in_triangles(board(1.5, 5.5, 48.0))
+    .map_corners(p => if p == vec3(48.0, 2.75, 0.75) { vec3(48.002, p.y, p.z) } else { p })
 
   for shape in [
     board(1.5, 5.5, 96.03125),
@@ -164,12 +157,6 @@ test "coordinates that went through single precision still give the same piece" 
 
 // ## Boards that come to a point
 
-// Half of these sizes are whole 64ths. The others are rounded when the lumber list is read.
-fn random_size(edit rng: random.Rng, least: F64, most: F64) -> F64 {
-  size = least + rng.float() * (most - least)
-  if rng.below(2) == 0 { size } else { (size * 64.0).ceil() / 64.0 }
-}
-
 test "a triangle with a square end and a miter of up to 60° is listed, however it lies" (
   seed: u32,
   motion: Motion,
@@ -201,11 +188,10 @@ test "moving or rotating a board whose two cuts meet never changes its piece" (
     (Setting { ..left, bevel: 0 }, Setting { ..right, bevel: 0 }),
   ] {
     (a, b) = (near.slope(), far.slope())
-    taper = (a.back + b.back).abs() * width + (a.top + b.top).abs() * thickness
 
     // Parallel ends would leave no solid between them.
-    if taper == 0.0 { continue }
-    shape = board(thickness, width, taper / 2.0, a, b)
+    if taper(thickness, width, a, b) == 0.0 { continue }
+    shape = board_by_edge(thickness, width, 0.0, a, b)
     expect finding_in(linked_and_moved(shape, motion)) == finding_for(shape)
   }
 }
@@ -362,15 +348,6 @@ fn point_on(outline: [Point], place: F64) -> Point {
   outline[side].mix(outline[(side + 1) % 4], place - place.floor())
 }
 
-fn in_triangles(shape: Shape) -> Shape {
-  var faces = List<List<Point>>()
-  for face in shape.faces {
-    for i in 2..face.size { faces.push([face[0], face[i - 1], face[i]]) }
-  }
-
-  Shape { faces }
-}
-
 fn even_shares(count: Size) -> List<F64> { List.filled_by(count - 1, i => F64(i + 1) / F64(count)) }
 
 test "a stud with seams beside its edges is still listed" {
@@ -473,8 +450,8 @@ table Band | runs: List<(Size, Size)> {
 }
 
 // Splits a side into bands around an inlay, each of which reaches `share` of the way to its middle.
-// Returns each face's loops.
-fn in_bands(side: [Point], bands: [Band], share: F64) -> List<List<List<Point>>> {
+// Returns each face's loops, with their corners rounded to 0.001".
+fn in_rounded_bands(side: [Point], bands: [Band], share: F64) -> List<List<List<Point>>> {
   middle = side[0].mix(side[2], 0.5)
   var faces = List<List<List<Point>>>(), outer = copy side
   for at, band in bands {
@@ -488,20 +465,7 @@ fn in_bands(side: [Point], bands: [Band], share: F64) -> List<List<List<Point>>>
   }
 
   faces.push([outer])
-  faces
-}
-
-// Takes each face's loops.
-fn finding_when_rounded(faces: [List<List<Point>>]) -> Finding {
-  var geometry = geometry_of([to_thousandths(Shape { faces: faces.flatten() })]), next = 0
-  geometry.faces.clear()
-  for loops in faces {
-    geometry.faces.push(List.filled_by(loops.size, at => next + at))
-    next += loops.size
-  }
-
-  geometry.solids[0].truncate(faces.size)
-  finding_in(geometry)
+  faces.map(loops => loops.map(ring => ring.map(corner => rounded(corner, parts: 1000.0))))
 }
 
 // So few digits can put a tenth of a degree on an end, so the angles aren't compared.
@@ -514,10 +478,10 @@ test "a board keeps its lumber and length whatever the outlines of its faces" (
   (thickness, width) = [(1.5, 3.5), (1.5, 5.5), (1.5, 9.25), (3.5, 3.5)][section]
   for side in motion.apply(board(thickness, width, 96.0)).faces {
     bands = List.filled_by([0, 1, 3, 8][rng.below(4)], _ => Band.all[rng.below(3)])
-    faces.extend(in_bands(side, bands, [0.2, 0.6, 1.0][rng.below(3)] / F64(bands.size + 1)))
+    faces.extend(in_rounded_bands(side, bands, [0.2, 0.6, 1.0][rng.below(3)] / F64(bands.size + 1)))
   }
 
-  expect finding_when_rounded(faces) is :piece(piece)
+  expect finding_in(solid_with_loops(faces)) is :piece(piece)
     and (piece.stock, piece.length, piece.ripped_to) == (section, 96 * 64, none)
 }
 
@@ -525,8 +489,8 @@ test "so does one whose largest faces are thin frames or Ls" {
   bands = List.filled(20, each(Band.all))
   for degrees in 0..90 by 3 {
     placed = board(1.5, 5.5, 96.0).rotated(vec3(1.0, 2.0, 3.0), F64(degrees))
-    faces = placed.faces.flat_map(side => in_bands(side, bands, 1.0 / 21.0))
-    expect finding_when_rounded(faces) is :piece(piece)
+    faces = placed.faces.flat_map(side => in_rounded_bands(side, bands, 1.0 / 21.0))
+    expect finding_in(solid_with_loops(faces)) is :piece(piece)
       and (piece.stock, piece.length, piece.ripped_to) == (1, 96 * 64, none)
   }
 }
@@ -569,8 +533,7 @@ fn random_short_board(edit rng: random.Rng, thickness: F64, width: F64) -> Shape
     1 => board(thickness, width, edge, left, Slope { back: -left.back, top: -left.top })
     else => {
       right = sawn(random_angle(edit rng), bevels * random_angle(edit rng))
-      taper = (left.back + right.back).abs() * width + (left.top + right.top).abs() * thickness
-      board(thickness, width, edge * F64(rng.below(2)) + 0.001 + taper / 2.0, left, right)
+      board_by_edge(thickness, width, edge * F64(rng.below(2)) + 0.001, left, right)
     }
   }
 }

@@ -6,6 +6,7 @@ import ./cut_list
 import ./drafting { Shape, board, slab }
 import ./testing/placing { rotation }
 import ./testing/printout { Line, Settings }
+import ./testing/shapes { board_by_edge }
 import ./report
 import ./testing/findings { finding_for, stocks_of }
 
@@ -135,8 +136,7 @@ fn with_random_ends(
   shortest_edge: F64,
 ) -> Shape {
   (left, right) = (random_slope(edit rng, steepest), random_slope(edit rng, steepest))
-  taper = (left.back + right.back).abs() * w + (left.top + right.top).abs() * t
-  board(t, w, shortest_edge + taper / 2.0, left, right)
+  board_by_edge(t, w, shortest_edge, left, right)
 }
 
 fn spread(edit rng: random.Rng, limit: F64) -> F64 { (rng.float() * 2.0 - 1.0) * limit }

@@ -2,6 +2,7 @@ import random
 import vectors { vec3 }
 import ./drafting { Shape, board, geometry_of }
 import ./links
+import ./testing/shapes { solid_with_loops }
 
 fn stud() -> Shape { board(1.5, 3.5, 96.0) }
 
@@ -68,9 +69,8 @@ test "shells that share only a corner are still separate" {
 }
 
 test "a face whose loops are in two planes is bent, even if their areas cancel" {
-  var geometry = geometry_of([stud()])
-  geometry.faces = [[0], [1], [2, 4], [3], [5]]
-  geometry.solids[0].truncate(5)
+  [left, right, bottom, back, top, front] = stud().faces else panic("it has six faces")
+  geometry = solid_with_loops([[left], [right], [bottom, top], [back], [front]])
   expect verdict(geometry) == "face 3 isn't flat"
 }
 
@@ -88,10 +88,8 @@ test "a wavy end is bent, whichever corner its loop starts at" {
 
 // Each ring is a loop of one face.
 fn is_bent(rings: [List<Point>]) -> Bool {
-  var geometry = geometry_of([Shape { faces: rings }.rotated(vec3(1.0, 2.0, 3.0), 77.0)])
-  geometry.faces = [geometry.solids[0]]
-  geometry.solids = [[0]]
-  verdict(geometry) == "face 1 isn't flat"
+  tilted = Shape { faces: rings }.rotated(vec3(1.0, 2.0, 3.0), 77.0)
+  verdict(solid_with_loops([tilted.faces])) == "face 1 isn't flat"
 }
 
 // This is exact for whole numbers.
