@@ -3,69 +3,34 @@ import random
 import tasks
 import vectors { vec3 }
 import server/scenarios {
-  CommandResult, check_all_or_nothing, check_concurrent, read_file_bytes, run_command, write_file,
+  CommandResult, check_all_or_nothing, check_concurrent, run_command, write_file,
 }
-import ./drafting { Shape, board, geometry_of, sawn, slab }
+import ./drafting { Shape, board, sawn, slab }
+import ./testing/commands {
+  after_sample_list, cut_sample, model_of, refusal, sample_list, sample_list_with, sample_lumber,
+  sample_lumber_for_sale, sample_plan, saved_deck, small_deck, small_list, small_lumber,
+}
 import ./testing/placing { random_motion, to_thousandths }
 import ./testing/printout
 
-const yard = "name,thickness,width\n2x4,1.5,3.5\n2x6,1 1/2,5 1/2\n"
-
-fn model_of(shapes: [Shape]) -> List<u8> { model.encode(geometry_of(shapes)) }
-
-fn mirrored(shape: Shape) -> Shape { shape.map_corners(p => vec3(p.x, -p.y, p.z)) }
-
-// Two pairs of mirror images, of which only the mitered pair can be turned to match.
-fn small_deck() -> List<u8> {
-  mitered = board(1.5, 5.5, 60.0, right: sawn(45.0, 0.0))
-  compound = board(1.5, 3.5, 30.0, right: sawn(30.0, 20.0))
-  model_of([
-    mitered,
-    compound,
-    board(8.0, 16.0, 16.0),
-    mirrored(mitered).rotated(vec3(1.0, 2.0, 3.0), 77.0),
-    mirrored(compound),
-  ])
-}
-
-// Runs a test's commands on a machine that has the files deck and yard.
+// Runs a test's commands on a machine that has the files deck and lumber.
 pub fn with_tool(scene: fn()) {
-  scenarios.run(main, autostart: false, files: [("yard", yard)], () => {
+  scenarios.run(main, autostart: false, files: [("lumber", small_lumber)], () => {
     write_file("deck", small_deck())
     scene()
   })
 }
 
-pub fn refusal(message: Str) -> CommandResult {
-  CommandResult { exit_code: 2, stderr: "cutlist: {message}\n" }
-}
-
-const small_list = """
-  Label  Qty  Lumber  Length    Left end  Right end                         Solids
-  A        1  2x4     31 5/16"  square    miter 30° back, bevel 20° top     2
-  B        1  2x4     31 5/16"  square    miter 30° back, bevel 20° bottom  5
-  C        2  2x6     62 3/4"   square    miter 45° back                    1, 4
-
-  Lay each board on a wide face. Lengths run from long point to long point, and angles are
-  saw settings. Front, back, top and bottom say where the long point of the cut is.
-
-  Unrecognized shapes
-    solid 3: no lumber in the list is 8" x 16"
-
-  5 solids: 4 pieces in 3 groups, 1 unrecognized
-
-  """
-
 test "it prints the cut list" with scenarios {
   with_tool(() => {
-    expect run_command("cut deck yard") == CommandResult { stdout: small_list }
+    expect run_command("cut deck lumber") == CommandResult { stdout: small_list }
   })
 }
 
 test "an empty model has an empty list" with scenarios {
   with_tool(() => {
     write_file("deck", model_of([]))
-    expect run_command("cut deck yard")
+    expect run_command("cut deck lumber")
       == CommandResult { stdout: "0 solids: 0 pieces in 0 groups, 0 unrecognized\n" }
   })
 }
@@ -85,17 +50,17 @@ test "a damaged solid is listed with the rest, and the exit code is 1" with scen
 
       """
     stderr = "cutlist: the model has 1 damaged solid\n"
-    expect run_command("cut deck yard") == CommandResult { exit_code: 1, stdout, stderr }
+    expect run_command("cut deck lumber") == CommandResult { exit_code: 1, stdout, stderr }
   })
 }
 
 test "input that can't be used is refused, and its file is named" with scenarios {
   with_tool(() => {
-    expect run_command("cut x yard") == refusal("\"x\": no such file or folder")
+    expect run_command("cut x lumber") == refusal("\"x\": no such file or folder")
     expect run_command("cut deck x") == refusal("\"x\": no such file or folder")
-    expect run_command("cut yard yard") == refusal("yard: this isn't a deck model")
+    expect run_command("cut lumber lumber") == refusal("lumber: this isn't a deck model")
     write_file("lost", model.encode(model.Geometry { solids: [[3]] }))
-    expect run_command("cut lost yard")
+    expect run_command("cut lost lumber")
       == refusal("lost: solid 1 links to face 4, which doesn't exist")
     write_file("blank", "name,thickness,width\n,1,2\n")
     expect run_command("cut deck blank") == refusal("blank: line 2: the name is blank")
@@ -103,12 +68,10 @@ test "input that can't be used is refused, and its file is named" with scenarios
   })
 }
 
-fn saved_deck() -> List<u8> { read_file_bytes("deck") else panic("the model is there") }
-
 test "the labels in the model are the list's, and nothing else changes" with scenarios {
   with_tool(() => {
     for _ in 0..2 {
-      expect run_command("cut deck yard") == CommandResult { stdout: small_list }
+      expect run_command("cut deck lumber") == CommandResult { stdout: small_list }
       expect model.decode(saved_deck()).labels == ["C", "A", "", "C", "B"]
       expect model.encode(model.decode(saved_deck()).geometry) == small_deck()
     }
@@ -117,12 +80,12 @@ test "the labels in the model are the list's, and nothing else changes" with sce
 
 test "no stale label is left after the lumber list changes" with scenarios {
   with_tool(() => {
-    expect run_command("cut deck yard").exit_code == 0
-    write_file("yard", "name,thickness,width\n2x6,1.5,5.5\n")
-    expect run_command("cut deck yard").exit_code == 0
+    expect run_command("cut deck lumber").exit_code == 0
+    write_file("lumber", "name,thickness,width\n2x6,1.5,5.5\n")
+    expect run_command("cut deck lumber").exit_code == 0
     expect model.decode(saved_deck()).labels == ["A", "B", "", "A", "C"]
-    write_file("yard", "name,thickness,width\n2x4,1.5,3.5\n")
-    expect run_command("cut deck yard").exit_code == 0
+    write_file("lumber", "name,thickness,width\n2x4,1.5,3.5\n")
+    expect run_command("cut deck lumber").exit_code == 0
     expect model.decode(saved_deck()).labels == ["", "A", "", "", "B"]
   })
 }
@@ -136,7 +99,7 @@ test "show prints each solid's label and its middle" with scenarios {
       open_box,
       Shape { faces: [] },
     ]))
-    expect run_command("cut deck yard").exit_code == 1
+    expect run_command("cut deck lumber").exit_code == 1
     stdout = """
       Solid  Label      X       Y      Z
           1  A      48.00  -16.00  30.25
@@ -145,26 +108,26 @@ test "show prints each solid's label and its middle" with scenarios {
 
       """
     expect run_command("show deck") == CommandResult { stdout }
-    expect run_command("show yard") == refusal("yard: this isn't a deck model")
+    expect run_command("show lumber") == refusal("lumber: this isn't a deck model")
   })
 }
 
 test "a dry run leaves the model alone" with scenarios {
   with_tool(() => {
-    expect run_command("cut deck yard --dry-run") == CommandResult { stdout: small_list }
+    expect run_command("cut deck lumber --dry-run") == CommandResult { stdout: small_list }
     expect saved_deck() == small_deck()
   })
 }
 
 test "whatever fails, the model has the old labels or the new ones" with scenarios {
-  with_tool(() => check_all_or_nothing("cut deck yard"))
+  with_tool(() => check_all_or_nothing("cut deck lumber"))
 }
 
 test "two runs at once act as if one ran after the other" with scenarios {
-  other = each("cut deck yard", "cut deck yard --dry-run", "cut deck short")
+  other = each("cut deck lumber", "cut deck lumber --dry-run", "cut deck short")
   with_tool(() => {
     write_file("short", "name,thickness,width\n2x6,1.5,5.5\n")
-    check_concurrent("cut deck yard", other, busy: ["changed"])
+    check_concurrent("cut deck lumber", other, busy: ["changed"])
   })
 }
 
@@ -172,7 +135,7 @@ test "a model that was saved meanwhile isn't overwritten"
     with Fs, Disk, FileInfo, FileControl = system.FakeDisk.new() {
   newer = model_of([board(1.5, 3.5, 96.0)])
   io.save("deck", newer)
-  list = list_cuts(small_deck(), lumber.parse(yard))
+  list = list_cuts(small_deck(), lumber.parse(small_lumber))
   expect save_labels("deck", small_deck(), list) fails Failure.write_failed(_)
   expect io.read("deck") == newer
 }
@@ -185,40 +148,34 @@ test "the sample never replaces a file" with scenarios {
   })
 }
 
-const sample_lumber: [u8] = embed "../examples/lumber.csv"
-const sample_list: [u8] = embed "../examples/cut-list.txt"
-
 test "the sample deck has the cut list in examples/" with scenarios {
   with_tool(() => {
-    write_file("lumber.csv", sample_lumber)
+    write_file("lumber", sample_lumber)
     expect run_command("sample new") == CommandResult {}
-    expect run_command("cut new lumber.csv") == CommandResult { stdout: sample_list.utf8_lossy() }
+    expect run_command("cut new lumber") == CommandResult { stdout: sample_list.utf8_lossy() }
   })
 }
 
-// Lists the sample deck, with this thickness and width for its decking in the lumber list.
-fn cut_with_decking(sizes: Str) -> CommandResult {
-  write_file("lumber.csv", sample_lumber.replace("5/4x6,1,5 1/2", "5/4x6,{sizes}"))
-  expect run_command("sample new") == CommandResult {}
-  run_command("cut new lumber.csv")
-}
+// The sample's lumber list, with this thickness and width for its decking.
+fn with_decking(sizes: Str) -> List<u8> { sample_lumber.replace("5/4x6,1,5 1/2", "5/4x6,{sizes}") }
 
 test "a lumber list with a fraction that's a whole inch is refused" with scenarios {
   with_tool(() => {
-    expect cut_with_decking(each("4/4,5 1/2", "1,4 2/2"))
-      == refusal("lumber.csv: line 10: a size has to be in inches, such as 1.5 or 1 1/2")
+    expect cut_sample("", with_decking(each("4/4,5 1/2", "1,4 2/2")))
+      == refusal("lumber: line 10: a size has to be in inches, such as 1.5 or 1 1/2")
   })
 }
 
 test "decking that's listed as 5.465\" wide matches the sample's" with scenarios {
   with_tool(() => {
-    expect cut_with_decking("1,5.465") == CommandResult { stdout: sample_list.utf8_lossy() }
+    expect cut_sample("", with_decking("1,5.465"))
+      == CommandResult { stdout: sample_list.utf8_lossy() }
   })
 }
 
 test "decking that's listed as 5.455\" wide doesn't" with scenarios {
   with_tool(() => {
-    ran = cut_with_decking("1,5.455")
+    ran = cut_sample("", with_decking("1,5.455"))
     expect ran.exit_code == 0
     expect printout.lines_of(ran.stdout)
       == printout.lines_of(sample_list.utf8_lossy()).filter(line => line.lumber != "5/4x6")
@@ -245,7 +202,7 @@ fn pointed(width: F64, left_miter: F64, right_miter: F64) -> Shape {
 
 test "boards that come to a point are listed, grouped and labeled by their lines" with scenarios {
   with_tool(() => {
-    write_file("lumber.csv", sample_lumber)
+    write_file("lumber", sample_lumber)
     write_file("deck", model_of([
       slab([(0.0, 0.0), (2.2782, 0.0), (0.0, 5.5)], 1.5),
       pointed(5.5, 0.0, 22.5),    // This is 2.278" long.
@@ -276,7 +233,7 @@ test "boards that come to a point are listed, grouped and labeled by their lines
       8 solids: 7 pieces in 5 groups, 1 unrecognized
 
       """
-    expect run_command("cut deck lumber.csv") == CommandResult { stdout }
+    expect run_command("cut deck lumber") == CommandResult { stdout }
     expect model.decode(saved_deck()).labels == ["B", "B", "E", "A", "D", "", "B", "C"]
   })
 }
@@ -285,17 +242,19 @@ fn scattered(shapes: [Shape], edit rng: random.Rng) -> List<Shape> {
   shapes.map(shape => random_motion(edit rng).within(5000.0).apply(shape))
 }
 
-test "scattering the sample deck's solids changes nothing in its list" (seed: u32) {
+test "scattering the sample deck's solids changes nothing in its list" (seed: u32) with scenarios {
   var rng = random.new(u64(seed))
-  shapes = scattered(sample.deck(), edit rng)
-  stocks = lumber.parse(sample_lumber.utf8_lossy())
-  expect report.cut_list(list_cuts(model_of(shapes), stocks), stocks) == sample_list.utf8_lossy()
+  with_tool(() => {
+    write_file("lumber", sample_lumber)
+    write_file("deck", model_of(scattered(sample.deck(), edit rng)))
+    expect run_command("cut -n deck lumber") == CommandResult { stdout: sample_list.utf8_lossy() }
+  })
 }
 
 test "a changed byte never loses a solid, hangs or panics" (position: u16, byte: u8) {
   var bytes = small_deck()
   bytes[Int(position) % bytes.size] = byte
-  stocks = lumber.parse(yard)
+  stocks = lumber.parse(small_lumber)
   solids = tasks.isolated(limits: tasks.Limits { cpu: :total(5s), memory: 1 << 28 }, () => {
     list = list_cuts(bytes, stocks) catch _ { return none }
     some(list.groups.flat_map(group => group.solids) + list.unrecognized.map(shape => shape.solid))
@@ -306,7 +265,7 @@ test "a changed byte never loses a solid, hangs or panics" (position: u16, byte:
 
 // ## Plans
 
-const sold_yard = "name,thickness,width,lengths\n2x4,1.5,3.5,8\n2x6,1 1/2,5 1/2,12 16\n"
+const small_lumber_for_sale = "name,thickness,width,lengths\n2x4,1.5,3.5,8\n2x6,1 1/2,5 1/2,12 16\n"
 
 const small_plan = """
   Lumber  Buy  Length
@@ -323,32 +282,32 @@ const small_plan = """
 
 test "a plan follows the same list, and the same labels are saved" with scenarios {
   with_tool(() => {
-    write_file("yard", sold_yard)
+    write_file("lumber", small_lumber_for_sale)
     planned = CommandResult { stdout: "{small_list}\n{small_plan}" }
-    expect run_command("cut deck yard --plan --dry-run") == planned
+    expect run_command("cut deck lumber --plan --dry-run") == planned
     expect saved_deck() == small_deck()
-    expect run_command("cut deck yard --plan") == planned
+    expect run_command("cut deck lumber --plan") == planned
     expect saved_deck() == model.with_labels(small_deck(), ["C", "A", "", "C", "B"])
   })
 }
 
 test "a plan that can't be made is refused, and nothing is written" with scenarios {
   with_tool(() => {
-    expect run_command("cut deck yard --plan")
-      == refusal("yard: the first line has no column called lengths")
-    write_file("yard", "{sold_yard}6x6,5.5,5.5,101\n")
-    expect run_command("cut deck yard --plan")
-      == refusal("yard: line 4: lengths have to be whole feet from 1 to 100, such as 8 12 16")
+    expect run_command("cut deck lumber --plan")
+      == refusal("lumber: the first line has no column called lengths")
+    write_file("lumber", "{small_lumber_for_sale}6x6,5.5,5.5,101\n")
+    expect run_command("cut deck lumber --plan")
+      == refusal("lumber: line 4: lengths have to be whole feet from 1 to 100, such as 8 12 16")
 
-    write_file("yard", sold_yard)
+    write_file("lumber", small_lumber_for_sale)
     for option in ["--kerf", "--trim"] {
       for value in ["0", "wide"] {
-        expect run_command("cut deck yard {option} {value}")
+        expect run_command("cut deck lumber {option} {value}")
           == refusal("--kerf and --trim are only for use with --plan")
       }
 
       for value in ["-1", "12.001", "4/4", "''", "wide"] {
-        expect run_command("cut deck yard --plan {option} {value}")
+        expect run_command("cut deck lumber --plan {option} {value}")
           == refusal("{option} has to be from 0 to 12 inches, such as 0.125 or 1/8")
       }
     }
@@ -359,10 +318,10 @@ test "a plan that can't be made is refused, and nothing is written" with scenari
 
 test "if pieces are left out, the labels are still saved and the exit code is 1" with scenarios {
   with_tool(() => {
-    write_file("yard", sold_yard)
+    write_file("lumber", small_lumber_for_sale)
     (stud, long) = (board(1.5, 3.5, 72.0), board(1.5, 3.5, 72.0625))
     write_file("deck", model_of([stud, long, long, Shape { faces: stud.faces[1..] }]))
-    ran = run_command("cut deck yard --plan --trim 12 --kerf '1 1/2'")
+    ran = run_command("cut deck lumber --plan --trim 12 --kerf '1 1/2'")
     expect ran.exit_code == 1
     expect ran.stdout.ends_with("\nPlan: 1 piece from 1 board, 2 left out, 1 unrecognized\n")
     expect ran.stderr
@@ -373,29 +332,17 @@ test "if pieces are left out, the labels are still saved and the exit code is 1"
 
 test "no plan is printed if the labels can't be saved" with scenarios {
   with_tool(() => {
-    write_file("yard", sold_yard)
+    write_file("lumber", small_lumber_for_sale)
     scenarios.main_host().edit_disk((edit disk) => { disk.free_bytes = 0 })
-    ran = run_command("cut deck yard --plan")
+    ran = run_command("cut deck lumber --plan")
     expect (ran.exit_code, ran.stdout) == (3, "")
     expect saved_deck() == small_deck()
   })
 }
 
-const sample_yard: [u8] = embed "../examples/yard.csv"
-const sample_plan: [u8] = embed "../examples/plan.txt"
-
-// Runs cut on the sample deck, with this lumber list.
-fn cut_sample(options: Str, lumber_list: [u8]) -> CommandResult {
-  write_file("yard", lumber_list)
-  write_file("deck", model_of(sample.deck()))
-  run_command("cut {options} deck yard")
-}
-
-fn after_sample_list(plan_text: Str) -> Text { "{sample_list.utf8_lossy()}\n{plan_text}" }
-
 test "the sample deck has the plan in examples/" with scenarios {
   with_tool(() => {
-    expect cut_sample("--plan", sample_yard)
+    expect cut_sample("--plan", sample_lumber_for_sale)
       == CommandResult { stdout: after_sample_list(sample_plan.utf8_lossy()) }
   })
 }
@@ -447,7 +394,7 @@ test "the sample's long pieces are left out if boards are trimmed or not sold" w
   })
 }
 
-const tied_yard = """
+const tied_lumber = """
   name,thickness,width,lengths
   4x4,3 1/2,3 1/2,9 10
   6x6,5 1/2,5 1/2,
@@ -490,7 +437,7 @@ test "the sample's ties go to shorter boards, with a wide blade" with scenarios 
 
     """
   with_tool(() => {
-    expect cut_sample("--plan --kerf 1/4", tied_yard)
+    expect cut_sample("--plan --kerf 1/4", tied_lumber)
       == CommandResult { stdout: after_sample_list(expected) }
   })
 }
@@ -524,37 +471,41 @@ test "with no kerf, the sample's pieces fill some boards exactly" with scenarios
 
     """
   with_tool(() => {
-    expect cut_sample("--plan --kerf 0", tied_yard)
+    expect cut_sample("--plan --kerf 0", tied_lumber)
       == CommandResult { stdout: after_sample_list(expected) }
   })
 }
 
 test "a bad length of lumber that the sample doesn't use only stops a plan" with scenarios {
-  bad = sample_yard.replace("2x2,1 1/2,1 1/2,8", "2x2,1 1/2,1 1/2,8 10.5")
+  bad = sample_lumber_for_sale.replace("2x2,1 1/2,1 1/2,8", "2x2,1 1/2,1 1/2,8 10.5")
   with_tool(() => {
     expect cut_sample("--plan", bad)
-      == refusal("yard: line 9: lengths have to be whole feet from 1 to 100, such as 8 12 16")
+      == refusal("lumber: line 9: lengths have to be whole feet from 1 to 100, such as 8 12 16")
     expect cut_sample("", bad) == CommandResult { stdout: sample_list.utf8_lossy() }
-    expect cut_sample("--kerf 1/8", sample_yard)
+    expect cut_sample("--kerf 1/8", sample_lumber_for_sale)
       == refusal("--kerf and --trim are only for use with --plan")
   })
 }
 
-test "scattering and shuffling the sample deck's solids changes nothing in its plan" (seed: u32) {
+test "scattering and shuffling the sample deck's solids changes nothing in its plan" (seed: u32)
+    with scenarios {
   var rng = random.new(u64(seed)), shapes = scattered(sample.deck(), edit rng)
   rng.shuffle(edit shapes)
 
-  yard_text = sample_yard.utf8_lossy()
-  stocks = lumber.parse(yard_text)
-  list = list_cuts(model_of(shapes), stocks)
-  planned =
-    plan.make(list.groups, Supplies { lengths: lumber.parse_lengths(yard_text), saw: Saw {} })
-  expect plan_report.text(planned, list, stocks) == sample_plan.utf8_lossy()
+  with_tool(() => {
+    write_file("lumber", sample_lumber_for_sale)
+    write_file("deck", model_of(shapes))
+    ran = run_command("cut -n --plan deck lumber")
+
+    // Shuffling renumbers the solids in the cut list, so only what follows that is compared.
+    expect ran.exit_code == 0
+    expect ran.stdout.cut_text(" unrecognized\n\n").1 == sample_plan.utf8_lossy()
+  })
 }
 
 // ## Quotes in the lumber list
 
-const noted_yard = """
+const noted_lumber = """
   name,thickness,width,lengths,notes
   4x4,3 1/2,3 1/2,8 10 12,treated
   2x10,1 1/2,9 1/4,12 16,ditto
@@ -576,22 +527,22 @@ const notes_first = """
 
 test "ditto marks, or a note or heading of two lines, are refused" with scenarios {
   (line, lumber_list) = each(
-    (3, noted_yard.replace("ditto", "\"")),
+    (3, noted_lumber.replace("ditto", "\"")),
     (3, copy notes_first),
-    (5, noted_yard.replace("cedar", "\"cedar,\nspecial order\"")),
-    (1, noted_yard.replace("notes", "\"yard\nnotes\"").replace("\n", "\r\n")),
+    (5, noted_lumber.replace("cedar", "\"cedar,\nspecial order\"")),
+    (1, noted_lumber.replace("notes", "\"yard\nnotes\"").replace("\n", "\r\n")),
   )
 
   options = each("", "--plan")
   problem = "a cell can't hold a line break, so each quote has to be closed on the same line"
   with_tool(() => {
-    expect cut_sample(options, lumber_list) == refusal("yard: line {line}: {problem}")
+    expect cut_sample(options, lumber_list) == refusal("lumber: line {line}: {problem}")
     expect saved_deck() == model_of(sample.deck())
   })
 }
 
 test "other quoted cells are read" with scenarios {
-  quoted = noted_yard
+  quoted = noted_lumber
     .replace("treated", `"treated, no. 2"`)
     .replace("ditto", "\"\"\"\"")
     .replace("cedar", `"16"" on center"`)
@@ -604,11 +555,6 @@ test "other quoted cells are read" with scenarios {
 }
 
 // ## Ripped boards
-
-// The sample's list, with other rows in its table.
-fn sample_list_with(rows: Str) -> Text {
-  "{rows}\n\n{sample_list.utf8_lossy().cut_text("\n\n").1 else panic("a legend follows the table")}"
-}
 
 test "the sample's joists and rails are ripped if only wider lumber is listed" with scenarios {
   lumber_list = """
@@ -894,9 +840,9 @@ test "rips are grouped and labeled by their printed widths" with scenarios {
 
     """
   with_tool(() => {
-    write_file("yard", sample_lumber)
+    write_file("lumber", sample_lumber)
     write_file("deck", model_of([3.24, 3.26, 3.3].map(width => board(1.0, width, 133.0))))
-    expect run_command("cut deck yard") == CommandResult { stdout }
+    expect run_command("cut deck lumber") == CommandResult { stdout }
     expect model.decode(saved_deck()).labels == ["B", "B", "A"]
   })
 }
@@ -914,13 +860,13 @@ test "a block is only ripped if it has to be, and a strip is never ripped thinne
 
     """
   with_tool(() => {
-    write_file("yard", sample_lumber)
+    write_file("lumber", sample_lumber)
     write_file("deck", model_of([
       board(1.5, 4.0, 6.0),
       board(1.5, 6.0, 9.25),
       board(0.75, 1.5, 96.0),
     ]))
-    expect run_command("cut deck yard") == CommandResult { stdout }
+    expect run_command("cut deck lumber") == CommandResult { stdout }
   })
 }
 
@@ -949,7 +895,7 @@ test "a mitered piece is ripped even if it's wider than it's long" with scenario
 
     """
   with_tool(() => {
-    write_file("yard", sample_yard)
+    write_file("lumber", sample_lumber_for_sale)
     write_file("deck", model_of([
       short_piece(1.0, 4.5, 4.0, 0.0, 30.0),
       short_piece(1.0, 3.25, 3.0, 0.0, 30.0),
@@ -958,7 +904,7 @@ test "a mitered piece is ripped even if it's wider than it's long" with scenario
       slab([(0.0, 0.0), (133.0, 0.0), (133.0, 3.0), (0.0, 3.5)], 1.0),
       board(1.0, 4.5, 4.0),
     ]))
-    expect run_command("cut deck yard") == CommandResult { stdout }
+    expect run_command("cut deck lumber") == CommandResult { stdout }
   })
 }
 
@@ -984,9 +930,9 @@ test "a plan buys a board for each width, even where one would be long enough" w
     """
   sizes = [(2.0, 30.0), (3.24, 24.0), (3.26, 24.0), (5.5, 12.0)]
   with_tool(() => {
-    write_file("yard", sample_yard)
+    write_file("lumber", sample_lumber_for_sale)
     write_file("deck", model_of(sizes.map(((width, length)) => board(1.0, width, length))))
-    expect run_command("cut deck yard --plan") == CommandResult { stdout }
+    expect run_command("cut deck lumber --plan") == CommandResult { stdout }
   })
 }
 
@@ -1029,14 +975,14 @@ test "a rotated board or steel angle with an L-shaped face isn't damaged" with s
 
     """
   with_tool(() => {
-    write_file("yard", sample_yard)
+    write_file("lumber", sample_lumber_for_sale)
     write_file("deck", model_of([
       seamed,
       turned_and_rounded(seamed, 30.0, 20.0),
       angle,
       turned_and_rounded(angle, 45.0, 0.0),
     ]))
-    expect run_command("cut deck yard") == CommandResult { stdout }
+    expect run_command("cut deck lumber") == CommandResult { stdout }
   })
 }
 
@@ -1046,7 +992,7 @@ test "that board is damaged if a corner of its L is raised 1/16\"" with scenario
       seamed_board(0.0625),
       turned_and_rounded(seamed_board(0.0625), 30.0, 20.0),
     ]))
-    ran = run_command("cut deck yard")
+    ran = run_command("cut deck lumber")
     expect ran.exit_code == 1
     expect printout.unrecognized_of(ran.stdout)
       == [(1, "damaged: face 2 isn't flat"), (2, "damaged: face 9 isn't flat")]
@@ -1056,9 +1002,9 @@ test "that board is damaged if a corner of its L is raised 1/16\"" with scenario
 test "a rotated triangle of 2x12 shares its twin's line, and isn't a rip of 2x4" with scenarios {
   triangle = slab([(0.0, 0.0), (2.0, 0.0), (0.0, 11.25)], 1.5)
   with_tool(() => {
-    write_file("yard", sample_yard)
+    write_file("lumber", sample_lumber_for_sale)
     write_file("deck", model_of([triangle, turned_and_rounded(triangle, 50.0, 35.0)]))
-    ran = run_command("cut deck yard --plan")
+    ran = run_command("cut deck lumber --plan")
     expect ran.exit_code == 0
     expect ran.stdout.lines()[1] == "A        2  2x12    2\"      square    miter 10.1° back  1-2"
     expect ran.stdout.contains("\n\nLumber  Buy  Length\n2x12      1  12'\n\n")
@@ -1103,7 +1049,7 @@ test "each solid is on one line, and the file has that line's label" (batches: B
 
   with_tool(() => {
     write_file("deck", unlabeled)
-    ran = run_command("cut deck yard")
+    ran = run_command("cut deck lumber")
     expect ran.exit_code == if parts.has(:open_box) { 1 } else { 0 }
 
     lines = printout.lines_of(ran.stdout)

@@ -1,6 +1,7 @@
 // What each command does with the sample deck.
 import server/scenarios { CommandResult, run_command, write_file }
-import ../main { refusal, with_tool }
+import ../main { with_tool }
+import ../testing/commands { refusal }
 
 const spreadsheet = """
   Width,price, Name ,THICKNESS
