@@ -14,7 +14,7 @@ fn job_from(seed: u32, most_labels: Int, most_of_each: Int) -> Job {
   by_hand.job_of(counts, [4, 192, 768][rng.below(3)], limit => rng.below(limit))
 }
 
-test "it buys the least possible, for few labels or many" (seed: u32) {
+test "a small order buys the least possible, for few labels or many" (seed: u32) {
   (most_labels, most_of_each) = each((1, 40), (2, 10), (4, 3), (6, 2), (8, 1))
   expect_least_possible(job_from(seed, most_labels, most_of_each))
 }
@@ -24,7 +24,7 @@ fn feet_for(count: Size, inches: Size, lengths: [Feet]) -> List<Feet> {
   boards.map(board => board.feet).sorted()
 }
 
-test "on a tie it buys the fewest of the longest length, and then of the next" {
+test "on a tie, a small order buys the fewest of the longest length, and then of the next" {
   expect feet_for(2, 72, [6, 12]) == [6, 6]
   expect feet_for(13, 12, [5, 6, 7, 8]) == [6, 7]
   expect feet_for(25, 12, [7, 8, 9, 10]) == [8, 8, 9]
@@ -45,12 +45,12 @@ fn is_small(counts: [Size]) -> Bool {
   is_small_enough(counts.map(count => Part { label: 0, count, length: 64, gap: 8 }))
 }
 
-test "it takes 12 pieces, or 40 under four labels" {
+test "an order is small up to 12 pieces, or 40 under four labels" {
   expect is_small([1; 12]) and is_small([8, 1, 1, 1, 1]) and is_small([10; 4]) and is_small([40])
   expect not (is_small([1; 13]) or is_small([9, 1, 1, 1, 1]) or is_small([11, 10, 10, 10]))
 }
 
-test "it buys the least possible for 12 different pieces" {
+test "an order of 12 different pieces buys the least possible" {
   set_time_limit(120s)
   parts =
     List.filled_by(12, i => Part { label: i, count: 1, length: 5000 - 292 * i, gap: 8 + i % 3 * 4 })
@@ -58,7 +58,7 @@ test "it buys the least possible for 12 different pieces" {
 }
 
 // These come to just 200', so no plan buys less.
-test "it buys the least possible for 40 pieces under four labels" {
+test "an order of 40 pieces under four labels buys the least possible" {
   sizes = [84, 66, 54, 36]
   parts = List.filled_by(4, label => Part { label, count: 10, length: sizes[label] * 64, gap: 0 })
   expect pack(parts, [10, 11, 20], Saw {}).map(board => board.feet) == List.filled(20, Feet(10))
@@ -66,7 +66,7 @@ test "it buys the least possible for 40 pieces under four labels" {
 
 // Every order here has the same feet, and most have all 40 boards of each length, so the
 // tie-breakers grow as fast as they can and earlier lengths often decide.
-test "renumbering keeps the feet and the order of ties" (seed: u32) {
+test "renumbering a search's ties keeps their feet and their order" (seed: u32) {
   var rng = random.new(u64(seed))
   var search = Search { costs: List.filled(4, 7 * per_foot), last_boards: [] }
   var counts: List<List<Int>> = List.filled(4, [])

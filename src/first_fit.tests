@@ -12,7 +12,7 @@ test "a piece goes back to an earlier board, unless its gap would crowd that boa
     == [Board { feet: 12, labels: [0, 0, 2] }, Board { feet: 8, labels: [0, 1] }]
 }
 
-test "it buys what the owner would" (seed: u32) {
+test "first fit buys what the owner would" (seed: u32) {
   var rng = random.new(u64(seed))
   counts = List.filled_by(1 + rng.below(20), _ => 1 + rng.below(6))
   job = by_hand.job_of(counts, [4, 192, 768][rng.below(3)], limit => rng.below(limit))

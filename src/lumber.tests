@@ -68,7 +68,7 @@ test "a mistake in the lengths is named, but only if they're asked for" {
   expect parse(text).size == 2
 }
 
-test "so is a missing column or cell" {
+test "a missing column or cell for the lengths is named" {
   expect lengths_complaint(each("", "name,thickness,width\n2x4,1.5,3.5\n"))
     == "the first line has no column called lengths"
   expect lengths_complaint(sold_head + each("2x6,1.5,5.5\n", "2x6,1.5,5.5,8,12\n"))

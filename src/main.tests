@@ -21,7 +21,7 @@ pub fn with_tool(scene: fn()) {
   })
 }
 
-test "it prints the cut list" with scenarios {
+test "cut prints the cut list" with scenarios {
   with_tool(() => {
     expect run_command("cut deck lumber") == CommandResult { stdout: small_list }
   })
@@ -173,7 +173,7 @@ test "decking that's listed as 5.465\" wide matches the sample's" with scenarios
   })
 }
 
-test "decking that's listed as 5.455\" wide doesn't" with scenarios {
+test "decking that's listed as 5.455\" wide doesn't match the sample's" with scenarios {
   with_tool(() => {
     ran = cut_sample("", with_decking("1,5.455"))
     expect ran.exit_code == 0
@@ -541,7 +541,7 @@ test "ditto marks, or a note or heading of two lines, are refused" with scenario
   })
 }
 
-test "other quoted cells are read" with scenarios {
+test "quoted cells without a line break are read" with scenarios {
   quoted = noted_lumber
     .replace("treated", `"treated, no. 2"`)
     .replace("ditto", "\"\"\"\"")
@@ -986,7 +986,7 @@ test "a rotated board or steel angle with an L-shaped face isn't damaged" with s
   })
 }
 
-test "that board is damaged if a corner of its L is raised 1/16\"" with scenarios {
+test "a board is damaged if a corner of its L-shaped face is raised 1/16\"" with scenarios {
   with_tool(() => {
     write_file("deck", model_of([
       seamed_board(0.0625),

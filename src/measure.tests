@@ -50,7 +50,7 @@ test "two miters may meet in a point" {
   expect as_2x6(shape) == [(11.0, Cuts { left: End { miter: 450 }, right: End { miter: 450 } })]
 }
 
-test "split faces and split edges change nothing" {
+test "split faces and split edges don't change a board's readings" {
   expect as_2x6(in_triangles(board(1.5, 5.5, 96.0))) == [(96.0, Cuts {})]
   split = slab([(0.0, 0.0), (30.0, 0.0), (96.0, 0.0), (96.0, 5.5), (0.0, 5.5)], 1.5)
   expect as_2x6(split) == [(96.0, Cuts {})]
@@ -81,7 +81,7 @@ test "two ends that cross are no board" {
 }
 
 // The ends meet along a line that runs from the front edge to the bottom, so no side is missing.
-test "nor are two ends that cut off one long edge between them" {
+test "two ends that cut off one long edge between them are no board" {
   (a, b) = (vec3(0.0, 0.0, 0.5), vec3(0.0, 0.5, 0.0))
   (c, d, e) = (vec3(0.0, 5.5, 0.0), vec3(0.0, 5.5, 1.5), vec3(0.0, 0.0, 1.5))
   (far_c, far_d, far_e) = (vec3(5.0, 5.5, 0.0), vec3(6.5, 5.5, 1.5), vec3(1.0, 0.0, 1.5))

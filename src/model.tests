@@ -30,7 +30,7 @@ fn with_label(field: Str) -> List<u8> {
   concat([file[..file.size - 8], field])
 }
 
-test "the format, worked by hand" {
+test "a model file that's worked by hand is read and written" {
   expect encode(tiny_geometry()) == tiny_file()
   expect decode(tiny_file()).geometry == tiny_geometry()
   expect decode(tiny_file()).labels == [""]

@@ -53,7 +53,7 @@ test "a board with a hole through it is sound, but it's no plain board" {
 }
 
 // Each of these is one shell, and all of its faces lie on a board's six planes.
-test "nor is a paper-thin sleeve, or two boards that share their wide faces" {
+test "a paper-thin sleeve, or two boards that share their wide faces, is no plain board" {
   expect finding_in(board_and_slab([
     (0.002, 0.002),
     (0.002, 5.498),
@@ -71,7 +71,7 @@ test "two boards that were joined into one solid aren't taken for one board" {
 }
 
 // Each copy is within the tolerance of the board's own planes, so only the links tell them apart.
-test "nor are copies of a board that lie on top of each other" {
+test "copies of a board that lie on top of each other aren't taken for one board" {
   stud = board(1.5, 5.5, 96.0)
   twin = stud.moved(each(vec3(0.0001, 0.0, 0.0), vec3(0.0, 0.003, 0.0), vec3(0.0, 0.0, -1e-9)))
   inside_out = stud.moved(vec3(0.0002, 0.0, 0.0)).faces.map(face => face.reversed())
@@ -80,7 +80,7 @@ test "nor are copies of a board that lie on top of each other" {
     == :unrecognized(:not_a_board)
 }
 
-test "nor is a board with a loose film on it" {
+test "a board with a loose film on it is no plain board" {
   film = board(0.001, 1.0, 1.0).moved(vec3(10.0, 0.0, 0.75))
   expect finding_for(Shape { faces: board(1.5, 5.5, 96.0).faces + film.faces })
     == :unrecognized(:not_a_board)
@@ -113,7 +113,7 @@ test "moving or rotating a board never changes its piece" (
   expect finding_for(motion.apply(shape)) == finding_for(shape)
 }
 
-test "nor does it change a tie, a cube, a wedge or a warped board" (motion: Motion) {
+test "moving or rotating never changes a tie, a cube, a wedge or a warped board" (motion: Motion) {
   warped = in_triangles(board(1.5, 5.5, 48.0))
     .map_corners(p => if p == vec3(48.0, 2.75, 0.75) { vec3(48.002, p.y, p.z) } else { p })
 
@@ -132,7 +132,7 @@ test "nor does it change a tie, a cube, a wedge or a warped board" (motion: Moti
 
 // Some of these are listed and some are too steep, and they have to stay on their side of that
 // line.
-test "nor does it change what becomes of a short block or a long taper" (
+test "moving or rotating never changes what becomes of a short block or a long taper" (
   section: Section,
   sixteenths: u16,
   motion: Motion,
@@ -257,7 +257,7 @@ test "a solid keeps its reason if its rip doesn't saw true" {
     == "no lumber in the list is 1 1/2\" x 4 1/32\""
 }
 
-test "or if the rip would be a slice, or nothing, or no narrower than its lumber" {
+test "a solid isn't ripped into a slice, into nothing, or to no less than its lumber's width" {
   (sizes, shape) = each(
     ("a,1 31/64,6", board(1.455, 1.455, 1.455)),
     ("a,1/64,6", board(0.02, 0.02, 48.0)),
@@ -469,7 +469,7 @@ fn in_rounded_bands(side: [Point], bands: [Band], share: F64) -> List<List<List<
 }
 
 // So few digits can put a tenth of a degree on an end, so the angles aren't compared.
-test "a board keeps its lumber and length whatever the outlines of its faces" (
+test "a rounded board keeps its lumber and length whatever the outlines of its faces" (
   section: Section,
   seed: u32,
   motion: Motion,
@@ -485,7 +485,7 @@ test "a board keeps its lumber and length whatever the outlines of its faces" (
     and (piece.stock, piece.length, piece.ripped_to) == (section, 96 * 64, none)
 }
 
-test "so does one whose largest faces are thin frames or Ls" {
+test "a rounded board keeps its lumber and length if its largest faces are thin frames or Ls" {
   bands = List.filled(20, each(Band.all))
   for degrees in 0..90 by 3 {
     placed = board(1.5, 5.5, 96.0).rotated(vec3(1.0, 2.0, 3.0), F64(degrees))
@@ -557,7 +557,7 @@ test "a full-width piece is never ripped once it's rotated and rounded" (seed: u
 
 // Their sides are so small that rounding may put the first one's width out by an inch, and may
 // leave the second with only its other reading, as a rip of lattice.
-test "nor is a slanted sheet, or a thin slant of a post" {
+test "a slanted sheet, or a thin slant of a post, is never ripped once it's rotated and rounded" {
   var rng = random.new(1)
   (thickness, width, edge) = each((1.5, 9.25, 0.011), (3.5, 5.5, 0.45))
   shape = board(thickness, width, edge, sawn(56.0, 0.0), sawn(-56.0, 0.0))

@@ -58,7 +58,7 @@ test "rows go longest first, and then by who has more of the first label where t
   expect rows.map(row => row.boards) == [1, 1, 2, 1, 1, 1, 1]
 }
 
-test "the check refuses a plan that wouldn't give each piece once" {
+test "the plan's check refuses a plan that wouldn't give each piece once" {
   groups = [group(2, 0, 48), group(1, 1, 48), group(1, 1, 200)]
   supplies = Supplies { lengths: [[8, 10], [8, 10]], saw: Saw {} }
   pair = Row { stock: 0, boards: 1, feet: 10, offcut: 0, labels: [0, 0] }
@@ -79,7 +79,7 @@ test "the check refuses a plan that wouldn't give each piece once" {
   expect not gives_every_piece([pair], groups, supplies)
 }
 
-test "it also refuses a board that would have two widths" {
+test "the plan's check refuses a board that would have two widths" {
   groups = [group(1, 0, 10, ripped_to: each(none, some(212))), group(1, 0, 10, ripped_to: 208)]
   supplies = Supplies { lengths: [[8]], saw: Saw {} }
   shared = Row { stock: 0, boards: 1, feet: 8, offcut: 0, labels: [0, 1] }

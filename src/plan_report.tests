@@ -37,7 +37,7 @@ test "a plan has four parts, and only its totals have commas" {
     """
 }
 
-test "an empty part is omitted" {
+test "an empty part of a plan is omitted" {
   expect printed([]) == "Plan: 0 pieces from 0 boards, 0 left out, 0 unrecognized\n"
   expect printed(found(1, 0, 97)) == """
     Left out of the plan

@@ -53,7 +53,7 @@ test "a printed list reads back as what was found" (
   }))
 }
 
-test "so does one with three-letter labels, and totals in the thousands" {
+test "a printed list reads back with three-letter labels, and totals in the thousands" {
   expect_true_list(List.filled_by(4_000, i => match i % 3 {
     0 => Finding.unrecognized(:not_a_board)
     else => Finding.piece(Piece(0, 64 + i / 3 % 1_100 * 4, Cuts {}))

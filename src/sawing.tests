@@ -160,7 +160,7 @@ test "boards, posts and short blocks that a saw can cut are listed, and come out
   }
 }
 
-test "so are boards that are drawn up to 1/32\" off size, with angles up to 40°" (seed: u32) {
+test "boards drawn up to 1/32\" off size are listed up to 40°, and come out right" (seed: u32) {
   var rng = random.new(u64(seed))
   design = random_board(edit rng, 40.0, 5.6 + rng.float() * 240.0, off_size: 1.0 / 32.0)
   line = line_for(design) else panic("it's a plain board")

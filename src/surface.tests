@@ -110,7 +110,9 @@ test "a face on a grid of inches is bent just if its corners hold a volume" (see
   }
 }
 
-test "it never matters where a loop starts, or which way it runs" (seed: u32) {
+test "whether a face is bent never depends on where its loop starts, or which way it runs" (
+  seed: u32,
+) {
   var rng = random.new(u64(seed))
   size = 4 + rng.below(5)
   ring = List.filled_by(size, i => {
