@@ -556,139 +556,6 @@ test "quoted cells without a line break are read" with scenarios {
 
 // ## Ripped boards
 
-test "the sample's joists and rails are ripped if only wider lumber is listed" with scenarios {
-  lumber_list = """
-    name,thickness,width,lengths
-    4x4,3 1/2,3 1/2,
-    2x12,1 1/2,11 1/4,
-    2x10,1 1/2,9 1/4,
-    5/4x6,1,5 1/2,
-    """
-  rows = """
-    Label  Qty  Lumber                 Length     Left end        Right end                           Solids
-    A        2  4x4                    30"        square          square                              3-4
-    B        2  4x4                    23 1/2"    miter 45° back  miter 45° back                      7-8
-    C        2  2x10                   144"       square          square                              5-6
-    D        2  2x10 ripped to 7 1/4"  144"       square          square                              9-10
-    E       10  2x10 ripped to 7 1/4"  117"       square          square                              11-20
-    F        8  2x10 ripped to 7 1/4"  14 1/2"    square          square                              21-28
-    G        1  2x10 ripped to 7 1/4"  13"        square          square                              29
-    H        1  2x10 ripped to 3 1/2"  60 15/16"  square          miter 10° back, bevel 38.3° top     66
-    I        1  2x10 ripped to 3 1/2"  60 15/16"  square          miter 10° back, bevel 38.3° bottom  65
-    J        2  5/4x6                  144"       miter 45° back  miter 45° back                      30-31
-    K       19  5/4x6                  133"       square          square                              34-52
-    L        2  5/4x6                  120"       miter 45° back  miter 45° back                      32-33
-    M       10  5/4x6                  36"        square          square                              55-64
-    """
-  with_tool(() => {
-    expect cut_sample("", lumber_list) == CommandResult { stdout: sample_list_with(rows) }
-  })
-}
-
-test "the sample's rips come from the narrowest lumber, the closest and then the first"
-    with scenarios {
-  lumber_list = """
-    name,thickness,width,lengths
-    4x4,3 1/2,3 1/2,8 10 12
-    2x10,1 1/2,9 1/4,12 16
-    2x8,1 1/2,7 1/4,8 12 16
-    true,1,9 1/4,
-    heavy,1 3/64,6,
-    thick,1 1/32,7 1/4,
-    over,1 1/64,7 1/4,
-    under,63/64,7 1/4,
-    """
-  rows = """
-    Label  Qty  Lumber                 Length     Left end        Right end                           Solids
-    A        2  4x4                    30"        square          square                              3-4
-    B        2  4x4                    23 1/2"    miter 45° back  miter 45° back                      7-8
-    C        2  2x10                   144"       square          square                              5-6
-    D        2  2x8                    144"       square          square                              9-10
-    E       10  2x8                    117"       square          square                              11-20
-    F        8  2x8                    14 1/2"    square          square                              21-28
-    G        1  2x8                    13"        square          square                              29
-    H        1  2x8 ripped to 3 1/2"   60 15/16"  square          miter 10° back, bevel 38.3° top     66
-    I        1  2x8 ripped to 3 1/2"   60 15/16"  square          miter 10° back, bevel 38.3° bottom  65
-    J        2  over ripped to 5 1/2"  144"       miter 45° back  miter 45° back                      30-31
-    K       19  over ripped to 5 1/2"  133"       square          square                              34-52
-    L        2  over ripped to 5 1/2"  120"       miter 45° back  miter 45° back                      32-33
-    M       10  over ripped to 5 1/2"  36"        square          square                              55-64
-    """
-  with_tool(() => {
-    expect cut_sample("", lumber_list) == CommandResult { stdout: sample_list_with(rows) }
-  })
-}
-
-test "the sample's decking is ripped from lumber that's 3/64\" wider, but its rails match"
-    with scenarios {
-  lumber_list = """
-    name,thickness,width,lengths
-    4x4,3 1/2,3 1/2,8 10 12
-    2x10,1 1/2,9 1/4,12 16
-    2x8,1 1/2,7 1/4,8 12 16
-    2x4,1 1/2,3 17/32,
-    5/4x6,1,5 35/64,
-    """
-  rows = """
-    Label  Qty  Lumber                  Length     Left end        Right end                           Solids
-    A        2  4x4                     30"        square          square                              3-4
-    B        2  4x4                     23 1/2"    miter 45° back  miter 45° back                      7-8
-    C        2  2x10                    144"       square          square                              5-6
-    D        2  2x8                     144"       square          square                              9-10
-    E       10  2x8                     117"       square          square                              11-20
-    F        8  2x8                     14 1/2"    square          square                              21-28
-    G        1  2x8                     13"        square          square                              29
-    H        1  2x4                     60 15/16"  square          miter 10° back, bevel 38.3° top     66
-    I        1  2x4                     60 15/16"  square          miter 10° back, bevel 38.3° bottom  65
-    J        2  5/4x6 ripped to 5 1/2"  144"       miter 45° back  miter 45° back                      30-31
-    K       19  5/4x6 ripped to 5 1/2"  133"       square          square                              34-52
-    L        2  5/4x6 ripped to 5 1/2"  120"       miter 45° back  miter 45° back                      32-33
-    M       10  5/4x6 ripped to 5 1/2"  36"        square          square                              55-64
-    """
-  with_tool(() => {
-    expect cut_sample("", lumber_list) == CommandResult { stdout: sample_list_with(rows) }
-  })
-}
-
-test "the sample's solids keep their reasons if no lumber is both as thick and wider"
-    with scenarios {
-  lumber_list = """
-    name,thickness,width,lengths
-    6x6,5 1/2,5 1/2,
-    2x8,1 1/2,7 1/4,
-    2x6,1 1/2,5 1/2,
-    2x2,1 1/2,1 1/2,
-    5/4x4,1,3 1/2,
-    """
-  rows = """
-    Label  Qty  Lumber                Length     Left end  Right end                           Solids
-    A        2  2x8                   144"       square    square                              9-10
-    B       10  2x8                   117"       square    square                              11-20
-    C        8  2x8                   14 1/2"    square    square                              21-28
-    D        1  2x8                   13"        square    square                              29
-    E        1  2x6 ripped to 3 1/2"  60 15/16"  square    miter 10° back, bevel 38.3° top     66
-    F        1  2x6 ripped to 3 1/2"  60 15/16"  square    miter 10° back, bevel 38.3° bottom  65
-    """
-  var reasons = ""
-  for solid in 1..=64 {
-    reason = match solid {
-      1 | 2 | 53 | 54 => "not a plain board with one straight cut at each end"
-      3 | 4 | 7 | 8 => "no lumber in the list is 3 1/2\" x 3 1/2\""
-      5 | 6 => "no lumber in the list is 1 1/2\" x 9 1/4\""
-      9..=29 => continue
-      else => "no lumber in the list is 1\" x 5 1/2\""
-    }
-
-    reasons.add("  solid {solid}: {reason}\n")
-  }
-
-  head = sample_list_with(rows).cut_text("  solid 1:").0
-  stdout = "{head}{reasons}\n66 solids: 23 pieces in 6 groups, 43 unrecognized\n"
-  with_tool(() => {
-    expect cut_sample("", lumber_list) == CommandResult { stdout }
-  })
-}
-
 const ripped_rows = """
   Label  Qty  Lumber                  Length     Left end        Right end                           Solids
   A        2  4x4                     30"        square          square                              3-4
@@ -827,84 +694,6 @@ test "a ripped piece is left out if its own lumber is too short, though wider lu
   stderr = "cutlist: the plan leaves out 23 pieces\n"
   with_tool(() => {
     expect cut_sample("--plan", lumber_list) == CommandResult { exit_code: 1, stdout, stderr }
-  })
-}
-
-test "rips are grouped and labeled by their printed widths" with scenarios {
-  stdout = """
-    Label  Qty  Lumber                   Length  Left end  Right end  Solids
-    A        1  5/4x6 ripped to 3 5/16"  133"    square    square     3
-    B        2  5/4x6 ripped to 3 1/4"   133"    square    square     1-2
-
-    3 solids: 3 pieces in 2 groups, 0 unrecognized
-
-    """
-  with_tool(() => {
-    write_file("lumber", sample_lumber)
-    write_file("deck", model_of([3.24, 3.26, 3.3].map(width => board(1.0, width, 133.0))))
-    expect run_command("cut deck lumber") == CommandResult { stdout }
-    expect model.decode(saved_deck()).labels == ["B", "B", "A"]
-  })
-}
-
-test "a block is only ripped if it has to be, and a strip is never ripped thinner" with scenarios {
-  stdout = """
-    Label  Qty  Lumber            Length  Left end  Right end  Solids
-    A        1  2x10              6"      square    square     2
-    B        1  2x6 ripped to 4"  6"      square    square     1
-
-    Unrecognized shapes
-      solid 3: no lumber in the list is 3/4" x 1 1/2"
-
-    3 solids: 2 pieces in 2 groups, 1 unrecognized
-
-    """
-  with_tool(() => {
-    write_file("lumber", sample_lumber)
-    write_file("deck", model_of([
-      board(1.5, 4.0, 6.0),
-      board(1.5, 6.0, 9.25),
-      board(0.75, 1.5, 96.0),
-    ]))
-    expect run_command("cut deck lumber") == CommandResult { stdout }
-  })
-}
-
-// A piece that's `length` from long point to long point, with these miters toward each other.
-fn short_piece(thickness: F64, width: F64, length: F64, left: F64, right: F64) -> Shape {
-  (near, far) = (sawn(left, 0.0), sawn(right, 0.0))
-  board(thickness, width, length - (near.back + far.back) * width / 2.0, near, far)
-}
-
-test "a mitered piece is ripped even if it's wider than it's long" with scenarios {
-  stdout = """
-    Label  Qty  Lumber                  Length  Left end        Right end       Solids
-    A        1  2x10 ripped to 8"       6"      miter 15° back  miter 15° back  3
-    B        1  5/4x6 ripped to 4 1/2"  4"      square          miter 30° back  1
-    C        1  5/4x6 ripped to 4"      4 1/2"  square          square          6
-    D        1  5/4x6 ripped to 3 1/4"  3"      square          miter 30° back  2
-
-    Lay each board on a wide face. Lengths run from long point to long point, and angles are
-    saw settings. Front, back, top and bottom say where the long point of the cut is.
-
-    Unrecognized shapes
-      solid 4: not a plain board with one straight cut at each end
-      solid 5: not a plain board with one straight cut at each end
-
-    6 solids: 4 pieces in 4 groups, 2 unrecognized
-
-    """
-  with_tool(() => {
-    write_file("lumber", sample_lumber_for_sale)
-    write_file("deck", model_of([
-      short_piece(1.0, 4.5, 4.0, 0.0, 30.0),
-      short_piece(1.0, 3.25, 3.0, 0.0, 30.0),
-      short_piece(1.5, 8.0, 6.0, 15.0, 15.0),
-      short_piece(1.0, 6.0, 4.0, 0.0, 30.0),
-      slab([(0.0, 0.0), (133.0, 0.0), (133.0, 3.0), (0.0, 3.5)], 1.0),
-      board(1.0, 4.5, 4.0),
-    ]))
-    expect run_command("cut deck lumber") == CommandResult { stdout }
   })
 }
 

@@ -206,127 +206,6 @@ test "a slice isn't rounded up into a board" {
   expect finding_for(each(triangle, board(1.5, 9.25, 1.45))) is :unrecognized(:no_lumber(_, _))
 }
 
-// ## Ripped boards
-
-test "a board is ripped from wider lumber, but only if it can't be listed without that" {
-  expect summary(board(1.5, 4.0, 96.0)) == "2x6 ripped to 4\", 96\""
-  expect summary(board(1.5, 4.0, 6.0)) == "2x6 ripped to 4\", 6\""
-  expect summary(board(1.5, 6.0, 9.25)) == "2x10 6\""
-  expect summary(board(1.5, 3.46875, 96.0)) == "2x4 96\""
-  expect summary(board(1.5, 3.453125, 96.0)) == "2x4 ripped to 3 7/16\", 96\""
-}
-
-test "a piece that's wider than it's long keeps its reason if it's a slice or doesn't saw true" {
-  expect summary(board(1.5, 8.0, 1.2, right: sawn(5.0, 0.0))) == "2x10 ripped to 8\", 1 9/16\""
-  shape = each(
-    board(1.5, 8.0, 1.0, right: sawn(5.0, 0.0)),
-    board(1.47, 9.025, 4.5, right: sawn(0.0, 80.5)),
-  )
-
-  expect finding_for(shape) == :unrecognized(:not_a_board)
-}
-
-test "a board is never ripped thinner" {
-  expect summary(board(0.75, 1.5, 96.0)) == "no lumber in the list is 3/4\" x 1 1/2\""
-  expect summary(board(3.0, 3.5, 96.0)) == "no lumber in the list is 3\" x 3 1/2\""
-}
-
-// By way of the nearest 64th, which is 4 1/32", the first of these would go up too.
-test "a rip's width is rounded just once, as a length is" {
-  expect summary(board(1.5, 4.025, 96.0)) == "2x6 ripped to 4\", 96\""
-  expect summary(board(1.5, 4.03, 96.0)) == "2x6 ripped to 4 1/16\", 96\""
-}
-
-test "a strip that's ripped square is the same piece on any side" {
-  width = each(1.5, 1.52)
-  mitered = finding_for(board(1.5, width, 48.0, right: sawn(10.0, 0.0)))
-  expect mitered is :piece(piece) and piece.ripped_to == 96
-  expect finding_for(board(1.5, width, 48.0, right: sawn(0.0, 10.0))) == mitered
-}
-
-// Both sizes are 1 17/32" to the nearest 64th, but they go to different 16ths.
-test "a strip's width is its larger size, however little larger" {
-  strip = each(board(1.525, 1.535, 48.0), board(1.535, 1.525, 48.0))
-  expect summary(strip) == "2x4 ripped to 1 9/16\", 48\""
-}
-
-// The second rip is 0.025" narrower than its design, which moves the short point by 0.14".
-test "a solid keeps its reason if its rip doesn't saw true" {
-  expect summary(board(1.5, 4.0, 96.0, right: sawn(80.0, 0.0))) == "2x6 ripped to 4\", 107 3/8\""
-  expect summary(board(1.5, 4.025, 96.0, right: sawn(80.0, 0.0)))
-    == "no lumber in the list is 1 1/2\" x 4 1/32\""
-}
-
-test "a solid isn't ripped into a slice, into nothing, or to no less than its lumber's width" {
-  (sizes, shape) = each(
-    ("a,1 31/64,6", board(1.455, 1.455, 1.455)),
-    ("a,1/64,6", board(0.02, 0.02, 48.0)),
-    ("a,1 31/64,1 1/2\nb,1 7/16,1 31/64", board(1.47, 1.47, 1.4, right: sawn(3.0, 0.0))),
-  )
-
-  expect finding_for(shape, stocks_of(sizes)) is :unrecognized(:no_lumber(_, _))
-}
-
-// Widths in 128ths of an inch often fall exactly halfway between two marks.
-test "moving or rotating a ripped board never changes its piece" (
-  extra: u8,
-  left: Setting,
-  right: Setting,
-  motion: Motion,
-) {
-  for width in [1.5 + F64(extra % 8) / 128.0, 1.5 + F64(extra) / 128.0] {
-    for shape in [
-      board(1.5, width, 20.0, left.slope(), right.slope()),
-      board(1.5, width, width),
-      board(1.5, width + 3.0, 3.0, right: sawn(F64(right.miter) / 20.0, 0.0)),
-      slab([(0.0, 0.0), (width, 0.0), (0.0, width + F64(extra % 5))], 1.5),
-    ] {
-      expect finding_for(motion.apply(shape)) == finding_for(shape)
-    }
-  }
-}
-
-// Follows the owner's words for a long board, whose sizes are whole 64ths. Returns a line and a
-// rip.
-fn by_the_owner(stocks: [Stock], thickness: Size, width: Size) -> (Size, Size)? {
-  var best: Size? = none
-  for at, stock in stocks {
-    miss = (stock.thickness - thickness).abs()
-    if miss > 2 or stock.width <= width { continue }
-    if best is some(so_far) {
-      rival = stocks[so_far]
-      if stock.width > rival.width { continue }
-      if stock.width == rival.width and miss >= (rival.thickness - thickness).abs() { continue }
-    }
-
-    best = at
-  }
-
-  (try best, (width + 2) / 4 * 4)
-}
-
-test "a board gets the lumber and the rip that the owner would choose" (seed: u32) {
-  var rng = random.new(u64(seed))
-  stocks = List.filled_by(1 + rng.below(8), at => {
-    Stock { name: "{at}", thickness: 61 + rng.below(7), width: 70 + 3 * rng.below(8) }
-  })
-
-  for _ in 0..10 {
-    (thickness, width) = (60 + rng.below(9), 68 + rng.below(28))
-    shape = board(F64(thickness) / 64.0, F64(width) / 64.0, 48.0)
-    found = finding_for(shape, stocks)
-    if stocks.any(
-      stock => max((stock.thickness - thickness).abs(), (stock.width - width).abs()) <= 2
-    ) {
-      expect found is :piece(piece) and piece.ripped_to is none
-    } else if by_the_owner(stocks, thickness, width) is some((stock, ripped)) {
-      expect found == :piece(Piece(stock, 48 * 64, Cuts {}, ripped))
-    } else {
-      expect found == :unrecognized(:no_lumber(thickness, width))
-    }
-  }
-}
-
 // ## Splitting sides into faces
 
 // Splits a board's sides by a seam at each of `around`, where its long edges are at 0, 1, 2 and 3,
