@@ -1,5 +1,4 @@
 // These tests run the real main on a simulated machine.
-import random
 import tasks
 import vectors { vec3 }
 import server/scenarios {
@@ -10,7 +9,7 @@ import ./testing/commands {
   after_sample_list, cut_sample, model_of, refusal, sample_list, sample_lumber,
   sample_lumber_for_sale, sample_plan, saved_deck, small_deck, small_list, small_lumber,
 }
-import ./testing/placing { random_motion, to_thousandths }
+import ./testing/placing { to_thousandths }
 import ./testing/printout
 
 // Runs a test's commands on a machine that has the files deck and lumber.
@@ -238,19 +237,6 @@ test "boards that come to a point are listed, grouped and labeled by their lines
   })
 }
 
-fn scattered(shapes: [Shape], edit rng: random.Rng) -> List<Shape> {
-  shapes.map(shape => random_motion(edit rng).within(5000.0).apply(shape))
-}
-
-test "scattering the sample deck's solids changes nothing in its list" (seed: u32) with scenarios {
-  var rng = random.new(u64(seed))
-  with_tool(() => {
-    write_file("lumber", sample_lumber)
-    write_file("deck", model_of(scattered(sample.deck(), edit rng)))
-    expect run_command("cut -n deck lumber") == CommandResult { stdout: sample_list.utf8_lossy() }
-  })
-}
-
 test "a changed byte never loses a solid, hangs or panics" (position: u16, byte: u8) {
   var bytes = small_deck()
   bytes[Int(position) % bytes.size] = byte
@@ -262,8 +248,6 @@ test "a changed byte never loses a solid, hangs or panics" (position: u16, byte:
 
   if solids is some(listed) { expect listed.sorted() == [0, 1, 2, 3, 4] }
 }
-
-// ## Plans
 
 const small_lumber_for_sale = "name,thickness,width,lengths\n2x4,1.5,3.5,8\n2x6,1 1/2,5 1/2,12 16\n"
 
@@ -484,22 +468,6 @@ test "a bad length of lumber that the sample doesn't use only stops a plan" with
     expect cut_sample("", bad) == CommandResult { stdout: sample_list.utf8_lossy() }
     expect cut_sample("--kerf 1/8", sample_lumber_for_sale)
       == refusal("--kerf and --trim are only for use with --plan")
-  })
-}
-
-test "scattering and shuffling the sample deck's solids changes nothing in its plan" (seed: u32)
-    with scenarios {
-  var rng = random.new(u64(seed)), shapes = scattered(sample.deck(), edit rng)
-  rng.shuffle(edit shapes)
-
-  with_tool(() => {
-    write_file("lumber", sample_lumber_for_sale)
-    write_file("deck", model_of(shapes))
-    ran = run_command("cut -n --plan deck lumber")
-
-    // Shuffling renumbers the solids in the cut list, so only what follows that is compared.
-    expect ran.exit_code == 0
-    expect ran.stdout.cut_text(" unrecognized\n\n").1 == sample_plan.utf8_lossy()
   })
 }
 

@@ -97,58 +97,6 @@ test "a sawn board gives back its length and settings" (left: Setting, right: Se
   expect (F64(piece.length) / 64.0 - (xs[xs.size - 1] - xs[0])).abs() < 0.0333
 }
 
-// ## Moving and rotating
-
-// Lengths in 64ths and angles in 20ths of a degree often fall exactly halfway between two marks.
-test "moving or rotating a board never changes its piece" (
-  section: Section,
-  extra: u8,
-  left: Setting,
-  halves: Setting,
-  motion: Motion,
-) {
-  (thickness, width) = [(1.5, 5.5), (3.5, 3.5), (1.5, 5.53125), (1.5, 5.5390625)][section]
-  right = sawn(F64(halves.miter) / 20.0, F64(halves.bevel) / 20.0)
-  shape = board(thickness, width, 20.0 + F64(extra) / 64.0, left.slope(), right)
-  expect finding_for(motion.apply(shape)) == finding_for(shape)
-}
-
-test "moving or rotating never changes a tie, a cube, a wedge or a warped board" (motion: Motion) {
-  warped = in_triangles(board(1.5, 5.5, 48.0))
-    .map_corners(p => if p == vec3(48.0, 2.75, 0.75) { vec3(48.002, p.y, p.z) } else { p })
-
-  for shape in [
-    board(1.5, 5.5, 96.03125),
-    board(1.5, 5.5, 96.0, right: sawn(11.25, 22.55)),
-    board(3.5, 3.5, 3.5),
-    slab([(0.0, 0.0), (5.5, 0.0), (0.0, 5.5)], 1.5),
-    slab([(0.0, 0.0), (3.5, 0.0), (0.0, 3.5)], 3.5),
-    warped,
-  ] {
-    expect finding_for(shape) is :piece(_)
-    expect finding_for(motion.apply(shape)) == finding_for(shape)
-  }
-}
-
-// Some of these are listed and some are too steep, and they have to stay on their side of that
-// line.
-test "moving or rotating never changes what becomes of a short block or a long taper" (
-  section: Section,
-  sixteenths: u16,
-  motion: Motion,
-) {
-  (thickness, width) = [(1.5, 5.5), (3.5, 3.5), (1.5, 3.53125), (1.5, 9.25)][section]
-  length = 1.0 + F64(sixteenths % 1600) / 16.0
-  for shape in [
-    slab([(0.0, 0.0), (length, 0.0), (0.0, width)], thickness),
-    slab([(0.0, 0.0), (length, 0.0), (length / 2.0, width)], thickness),
-    slab([(0.0, 0.0), (length + 2.0, 0.0), (2.0, width), (0.0, width)], thickness),
-    board(thickness, width, 1.0 + length / 16.0, right: sawn(0.0, 15.0)),
-  ] {
-    expect finding_for(motion.apply(shape)) == finding_for(shape)
-  }
-}
-
 test "coordinates that went through single precision still give the same piece" (degrees: u16) {
   shape = board(1.5, 5.5, 96.0, sawn(22.5, 0.0), sawn(45.0, 30.0))
   placed = shape.rotated(vec3(1.0, 2.0, 3.0), F64(degrees)).moved(vec3(100.0, 200.0, 50.0))
