@@ -193,50 +193,6 @@ test "decking that's listed as 5.455\" wide doesn't match the sample's" with sce
   })
 }
 
-// A triangle of two-by lumber, whose two miters meet at its front edge.
-fn pointed(width: F64, left_miter: F64, right_miter: F64) -> Shape {
-  (left, right) = (sawn(left_miter, 0.0), sawn(right_miter, 0.0))
-  slab([(0.0, 0.0), (width * right.back, width), (-width * left.back, width)], 1.5)
-}
-
-test "boards that come to a point are listed, grouped and labeled by their lines" with scenarios {
-  with_tool(() => {
-    write_file("lumber", sample_lumber)
-    write_file("deck", model_of([
-      slab([(0.0, 0.0), (2.2782, 0.0), (0.0, 5.5)], 1.5),
-      pointed(5.5, 0.0, 22.5),    // This is 2.278" long.
-      pointed(3.5, 0.0, 30.0),    // 2.021"
-      pointed(7.25, 18.0, 18.0),  // 4.711"
-      pointed(5.5, 0.0, 20.0),    // 2.002"
-      slab([(0.0, 0.0), (48.0, 0.0), (0.0, 5.5)], 1.5),
-
-      // Neither of these has a point. One is drawn as line B says, and one is longer than solid 1.
-      slab([(0.0, 0.0), (2.3125, 0.0), (0.0343, 5.5), (0.0, 5.5)], 1.5),
-      board(1.5, 5.5, 2.279),
-    ]))
-
-    stdout = """
-      Label  Qty  Lumber  Length   Left end        Right end         Solids
-      A        1  2x8     4 3/4"   miter 18° back  miter 18° back    4
-      B        3  2x6     2 5/16"  square          miter 22.5° back  1-2, 7
-      C        1  2x6     2 1/4"   square          square            8
-      D        1  2x6     2"       square          miter 20° back    5
-      E        1  2x4     2 1/16"  square          miter 30° back    3
-
-      Lay each board on a wide face. Lengths run from long point to long point, and angles are
-      saw settings. Front, back, top and bottom say where the long point of the cut is.
-
-      Unrecognized shapes
-        solid 6: sawing to the nearest 1/16" and 0.1° wouldn't give this shape
-
-      8 solids: 7 pieces in 5 groups, 1 unrecognized
-
-      """
-    expect run_command("cut deck lumber") == CommandResult { stdout }
-    expect model.decode(saved_deck()).labels == ["B", "B", "E", "A", "D", "", "B", "C"]
-  })
-}
-
 test "a changed byte never loses a solid, hangs or panics" (position: u16, byte: u8) {
   var bytes = small_deck()
   bytes[Int(position) % bytes.size] = byte

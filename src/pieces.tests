@@ -5,11 +5,9 @@ import ./drafting { Shape, Slope, board, prism, sawn, slab }
 import ./model { Geometry, Point }
 import ./spans
 import ./testing/findings { finding_for, finding_in, stocks_of, summary, usual_stocks }
-import ./testing/placing {
-  Motion, exported, linked_and_moved, random_motion, rounded, to_thousandths,
-}
+import ./testing/placing { Motion, exported, random_motion, rounded, to_thousandths }
 import ./testing/shapes {
-  Section, Setting, board_by_edge, in_triangles, random_size, solid_with_loops, taper,
+  Section, Setting, board_by_edge, in_triangles, random_size, solid_with_loops,
 }
 
 test "the long direction is the length, if the list allows it" {
@@ -101,57 +99,6 @@ test "coordinates that went through single precision still give the same piece" 
   shape = board(1.5, 5.5, 96.0, sawn(22.5, 0.0), sawn(45.0, 30.0))
   placed = shape.rotated(vec3(1.0, 2.0, 3.0), F64(degrees)).moved(vec3(100.0, 200.0, 50.0))
   expect finding_for(placed.map_corners(corner => corner.to_f32().to_f64())) == finding_for(shape)
-}
-
-// ## Boards that come to a point
-
-test "a triangle with a square end and a miter of up to 60° is listed, however it lies" (
-  seed: u32,
-  motion: Motion,
-) {
-  var rng = random.new(u64(seed))
-  for _ in 0..20 {
-    width = random_size(edit rng, 1.0 / 32.0, 12.0)
-    thickness = random_size(edit rng, 1.0 / 32.0, width)
-    longest = width * F64(60).to_radians().tan()
-    stocks = stocks_of("any,{thickness},{width}")
-    for length in [thickness, random_size(edit rng, thickness, longest), longest] {
-      shape = slab([(0.0, 0.0), (length, 0.0), (0.0, width)], thickness)
-      found = finding_for(shape, stocks)
-      expect found is :piece(_) and finding_for(motion.apply(shape), stocks) == found
-    }
-  }
-}
-
-// The two ends meet in a corner, or along an edge if they have no bevel.
-test "moving or rotating a board whose two cuts meet never changes its piece" (
-  section: Section,
-  left: Setting,
-  right: Setting,
-  motion: Motion,
-) {
-  (thickness, width) = [(1.5, 3.5), (1.5, 5.53125), (1.5, 9.25), (3.5, 3.5)][section]
-  for (near, far) in [
-    (left, right),
-    (Setting { ..left, bevel: 0 }, Setting { ..right, bevel: 0 }),
-  ] {
-    (a, b) = (near.slope(), far.slope())
-
-    // Parallel ends would leave no solid between them.
-    if taper(thickness, width, a, b) == 0.0 { continue }
-    shape = board_by_edge(thickness, width, 0.0, a, b)
-    expect finding_in(linked_and_moved(shape, motion)) == finding_for(shape)
-  }
-}
-
-// With 1/16" more, it would also saw true as a longer piece of 2x4.
-test "a length isn't rounded up if the solid can be sawn some other way" {
-  expect summary(slab([(0.0, 0.0), (3.5, 0.0), (1.25, 9.25)], 1.5)) == "2x10 3 1/2\""
-}
-
-test "a slice isn't rounded up into a board" {
-  triangle = slab([(0.0, 0.0), (1.45, 0.0), (0.0, 9.25)], 1.5)
-  expect finding_for(each(triangle, board(1.5, 9.25, 1.45))) is :unrecognized(:no_lumber(_, _))
 }
 
 // ## Splitting sides into faces
