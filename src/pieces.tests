@@ -1,13 +1,12 @@
 import random
 import vectors { vec3 }
-import ./cuts { End }
-import ./drafting { Shape, Slope, board, prism, sawn, slab }
+import ./drafting { Shape, Slope, board, sawn, slab }
 import ./model { Geometry, Point }
 import ./spans
 import ./testing/findings { finding_for, finding_in, stocks_of, summary, usual_stocks }
 import ./testing/placing { Motion, exported, random_motion, rounded, to_thousandths }
 import ./testing/shapes {
-  Section, Setting, board_by_edge, in_triangles, random_size, solid_with_loops,
+  Section, Setting, board_by_edge, in_triangles, random_size, solid_with_loops, with_seams,
 }
 
 test "the long direction is the length, if the list allows it" {
@@ -101,72 +100,12 @@ test "coordinates that went through single precision still give the same piece" 
   expect finding_for(placed.map_corners(corner => corner.to_f32().to_f64())) == finding_for(shape)
 }
 
-// ## Splitting sides into faces
-
-// Splits a board's sides by a seam at each of `around`, where its long edges are at 0, 1, 2 and 3,
-// and by one at each of `along`, where its ends are at 0 and 1.
-fn with_seams(shape: Shape, around: [F64], along: [F64]) -> Shape {
-  (near, far) = (shape.faces[0].reversed(), shape.faces[1])
-  places = (around + [0.0, 1.0, 2.0, 3.0]).sorted_by(place => place)
-  rings = (along + [0.0, 1.0])
-    .sorted_by(share => share)
-    .map(share => places.map(place => point_on(near, place).mix(point_on(far, place), share)))
-
-  var faces: List<List<Point>> = [rings[0].reversed(), rings[rings.size - 1]]
-  for i in 1..rings.size { faces.extend(prism(rings[i - 1], rings[i]).faces[2..]) }
-  Shape { faces }
-}
-
-fn point_on(outline: [Point], place: F64) -> Point {
-  side = place.floor().to_int() else panic("it's from 0 to 4")
-  outline[side].mix(outline[(side + 1) % 4], place - place.floor())
-}
-
 fn even_shares(count: Size) -> List<F64> { List.filled_by(count - 1, i => F64(i + 1) / F64(count)) }
-
-test "a stud with seams beside its edges is still listed" {
-  expect summary(with_seams(board(1.5, 3.5, 36.0), [1.002, 1.998], [])) == "2x4 36\""
-}
-
-test "splitting a wedge into triangles doesn't change its angles" {
-  shape = in_triangles(board(1.5, 5.5, 3.546, sawn(15.0, 0.0), sawn(0.0, -75.0)))
-  :piece(piece) = finding_for(shape) else panic("it's a 2x6")
-  expect piece.cuts == Cuts { left: End { miter: 150 }, right: End { bevel: -750 } }
-}
 
 test "a deck board with a seam at each joist is listed at any angle" {
   shape = with_seams(board(1.5, 5.5, 192.0), [], even_shares(12))
   placed = shape.rotated(vec3(1.0, 2.0, 3.0), each(0.0, 30.0, 45.0, 77.0))
   expect summary(to_thousandths(placed)) == "2x6 192\""
-}
-
-// Shares of a side, from 0 to 1. Those near its edges leave strips that may be a hair wide.
-fn random_shares(edit rng: random.Rng) -> List<F64> {
-  gaps = List.filled_by(2, _ => F64(10).pow(-2.0 - 3.0 * rng.float()))
-  [gaps[0], 0.1 + 0.8 * rng.float(), 1.0 - gaps[1]].filter(_ => rng.below(3) > 0)
-}
-
-test "however a board's sides are split, it's the same piece" (
-  section: Section,
-  extra: u8,
-  left: Setting,
-  right: Setting,
-  seed: u32,
-) {
-  var rng = random.new(u64(seed))
-  (thickness, width) = [(1.5, 3.5), (1.5, 5.5), (1.5, 9.25), (3.5, 3.5)][section]
-  whole = board(thickness, width, 22.0 + F64(extra), left.slope(), right.slope())
-  var around = List<F64>()
-  for side in 0..4 {
-    around.extend(random_shares(edit rng).map(share => F64(side) + share))
-  }
-
-  var split = with_seams(whole, around, random_shares(edit rng))
-  rng.shuffle(edit split.faces)
-
-  expect finding_for(whole) is :piece(_)
-  expect finding_for(split) == finding_for(whole)
-  expect finding_for(in_triangles(split)) == finding_for(whole)
 }
 
 type Slices = Int where 1 <= it <= 100

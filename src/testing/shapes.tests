@@ -1,7 +1,7 @@
 // Draws the solids that several tests need and the sample deck doesn't.
 import random
 import ../cuts { End }
-import ../drafting { Shape, Slope, board, geometry_of, sawn }
+import ../drafting { Shape, Slope, board, geometry_of, prism, sawn }
 import ../model { Geometry, Point }
 
 // A saw's settings for one end, which a test can take as a parameter. They're in tenths of a
@@ -36,6 +36,25 @@ pub fn board_by_edge(
   right: Slope,
 ) -> Shape {
   board(thickness, width, shortest_edge + taper(thickness, width, left, right) / 2.0, left, right)
+}
+
+// Splits a board's sides by a seam at each of `around`, where its long edges are at 0, 1, 2 and 3,
+// and by one at each of `along`, where its ends are at 0 and 1.
+pub fn with_seams(shape: Shape, around: [F64], along: [F64]) -> Shape {
+  (near, far) = (shape.faces[0].reversed(), shape.faces[1])
+  places = (around + [0.0, 1.0, 2.0, 3.0]).sorted_by(place => place)
+  rings = (along + [0.0, 1.0])
+    .sorted_by(share => share)
+    .map(share => places.map(place => point_on(near, place).mix(point_on(far, place), share)))
+
+  var faces: List<List<Point>> = [rings[0].reversed(), rings[rings.size - 1]]
+  for i in 1..rings.size { faces.extend(prism(rings[i - 1], rings[i]).faces[2..]) }
+  Shape { faces }
+}
+
+fn point_on(outline: [Point], place: F64) -> Point {
+  side = place.floor().to_int() else panic("it's from 0 to 4")
+  outline[side].mix(outline[(side + 1) % 4], place - place.floor())
 }
 
 pub fn in_triangles(shape: Shape) -> Shape {
