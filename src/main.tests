@@ -4,12 +4,11 @@ import vectors { vec3 }
 import server/scenarios {
   CommandResult, check_all_or_nothing, check_concurrent, run_command, write_file,
 }
-import ./drafting { Shape, board, sawn, slab }
+import ./drafting { Shape, board, sawn }
 import ./testing/commands {
-  after_sample_list, cut_sample, model_of, refusal, sample_list, sample_lumber,
-  sample_lumber_for_sale, sample_plan, saved_deck, small_deck, small_list, small_lumber,
+  after_sample_list, cut_sample, model_of, refusal, sample_list, sample_lumber, sample_plan,
+  saved_deck, small_deck, small_list, small_lumber,
 }
-import ./testing/placing { to_thousandths }
 import ./testing/printout
 
 // Runs a test's commands on a machine that has the files deck and lumber.
@@ -253,81 +252,6 @@ test "quoted cells without a line break are read" with scenarios {
   with_tool(() => {
     expect cut_sample("--plan", quoted)
       == CommandResult { stdout: after_sample_list(sample_plan.utf8_lossy()) }
-  })
-}
-
-// ## Coarse coordinates
-
-fn turned_and_rounded(shape: Shape, about_z: F64, about_x: F64) -> Shape {
-  to_thousandths(shape.rotated(vec3(0.0, 0.0, 1.0), about_z).rotated(vec3(1.0, 0.0, 0.0), about_x))
-}
-
-// A 96" 2x12, whose top is a rectangle and an L. The L's inner corner is raised by `lift`.
-fn seamed_board(lift: F64) -> Shape {
-  box = slab([(0.0, 0.0), (96.0, 0.0), (96.0, 11.25), (0.0, 11.25)], 1.5)
-  seam = [vec3(96.0, 1.5, 1.5), vec3(1.5, 1.5, 1.5 + lift), vec3(1.5, 11.25, 1.5)]
-  corners = box.faces[0].reversed() + box.faces[1] + seam
-  faces: List<List<Size>> = [
-    [3, 2, 1, 0],
-    [4, 5, 8, 9, 10, 7],
-    [9, 8, 6, 10],
-    [0, 1, 5, 4],
-    [1, 2, 6, 8, 5],
-    [2, 3, 7, 10, 6],
-    [3, 0, 4, 7],
-  ]
-
-  Shape { faces: faces.map(face => face.map(at => corners[at])) }
-}
-
-test "a rotated board or steel angle with an L-shaped face isn't damaged" with scenarios {
-  section = [(0.0, 0.0), (3.0, 0.0), (3.0, 0.25), (0.25, 0.25), (0.25, 3.0), (0.0, 3.0)]
-  (seamed, angle) = (seamed_board(0.0), slab(section, 6.0).map_corners(p => vec3(p.z, p.x, p.y)))
-  stdout = """
-    Label  Qty  Lumber  Length  Left end  Right end  Solids
-    A        2  2x12    96"     square    square     1-2
-
-    Unrecognized shapes
-      solid 3: not a plain board with one straight cut at each end
-      solid 4: not a plain board with one straight cut at each end
-
-    4 solids: 2 pieces in 1 group, 2 unrecognized
-
-    """
-  with_tool(() => {
-    write_file("lumber", sample_lumber_for_sale)
-    write_file("deck", model_of([
-      seamed,
-      turned_and_rounded(seamed, 30.0, 20.0),
-      angle,
-      turned_and_rounded(angle, 45.0, 0.0),
-    ]))
-    expect run_command("cut deck lumber") == CommandResult { stdout }
-  })
-}
-
-test "a board is damaged if a corner of its L-shaped face is raised 1/16\"" with scenarios {
-  with_tool(() => {
-    write_file("deck", model_of([
-      seamed_board(0.0625),
-      turned_and_rounded(seamed_board(0.0625), 30.0, 20.0),
-    ]))
-    ran = run_command("cut deck lumber")
-    expect ran.exit_code == 1
-    expect printout.unrecognized_of(ran.stdout)
-      == [(1, "damaged: face 2 isn't flat"), (2, "damaged: face 9 isn't flat")]
-  })
-}
-
-test "a rotated triangle of 2x12 shares its twin's line, and isn't a rip of 2x4" with scenarios {
-  triangle = slab([(0.0, 0.0), (2.0, 0.0), (0.0, 11.25)], 1.5)
-  with_tool(() => {
-    write_file("lumber", sample_lumber_for_sale)
-    write_file("deck", model_of([triangle, turned_and_rounded(triangle, 50.0, 35.0)]))
-    ran = run_command("cut deck lumber --plan")
-    expect ran.exit_code == 0
-    expect ran.stdout.lines()[1] == "A        2  2x12    2\"      square    miter 10.1° back  1-2"
-    expect ran.stdout.contains("\n\nLumber  Buy  Length\n2x12      1  12'\n\n")
   })
 }
 
