@@ -1,4 +1,4 @@
-// These tests run the real main on a simulated machine.
+// These tests run the real main on a simulated machine. So do many of those in features/.
 import tasks
 import vectors { vec3 }
 import server/scenarios {
@@ -18,6 +18,8 @@ pub fn with_tool(scene: fn()) {
     scene()
   })
 }
+
+// ## What's printed, and the exit codes
 
 test "cut prints the cut list" with scenarios {
   with_tool(() => {
@@ -66,26 +68,16 @@ test "input that can't be used is refused, and its file is named" with scenarios
   })
 }
 
-test "the labels in the model are the list's, and nothing else changes" with scenarios {
-  with_tool(() => {
-    for _ in 0..2 {
-      expect run_command("cut deck lumber") == CommandResult { stdout: small_list }
-      expect model.decode(saved_deck()).labels == ["C", "A", "", "C", "B"]
-      expect model.encode(model.decode(saved_deck()).geometry) == small_deck()
-    }
+test "a changed byte never loses a solid, hangs or panics" (position: u16, byte: u8) {
+  var bytes = small_deck()
+  bytes[Int(position) % bytes.size] = byte
+  stocks = lumber.parse(small_lumber)
+  solids = tasks.isolated(limits: tasks.Limits { cpu: :total(5s), memory: 1 << 28 }, () => {
+    list = list_cuts(bytes, stocks) catch _ { return none }
+    some(list.groups.flat_map(group => group.solids) + list.unrecognized.map(shape => shape.solid))
   })
-}
 
-test "no stale label is left after the lumber list changes" with scenarios {
-  with_tool(() => {
-    expect run_command("cut deck lumber").exit_code == 0
-    write_file("lumber", "name,thickness,width\n2x6,1.5,5.5\n")
-    expect run_command("cut deck lumber").exit_code == 0
-    expect model.decode(saved_deck()).labels == ["A", "B", "", "A", "C"]
-    write_file("lumber", "name,thickness,width\n2x4,1.5,3.5\n")
-    expect run_command("cut deck lumber").exit_code == 0
-    expect model.decode(saved_deck()).labels == ["", "A", "", "", "B"]
-  })
+  if solids is some(listed) { expect listed.sorted() == [0, 1, 2, 3, 4] }
 }
 
 test "show prints each solid's label and its middle" with scenarios {
@@ -107,50 +99,6 @@ test "show prints each solid's label and its middle" with scenarios {
       """
     expect run_command("show deck") == CommandResult { stdout }
     expect run_command("show lumber") == refusal("lumber: this isn't a deck model")
-  })
-}
-
-test "a dry run leaves the model alone" with scenarios {
-  with_tool(() => {
-    expect run_command("cut deck lumber --dry-run") == CommandResult { stdout: small_list }
-    expect saved_deck() == small_deck()
-  })
-}
-
-test "whatever fails, the model has the old labels or the new ones" with scenarios {
-  with_tool(() => check_all_or_nothing("cut deck lumber"))
-}
-
-test "two runs at once act as if one ran after the other" with scenarios {
-  other = each("cut deck lumber", "cut deck lumber --dry-run", "cut deck short")
-  with_tool(() => {
-    write_file("short", "name,thickness,width\n2x6,1.5,5.5\n")
-    check_concurrent("cut deck lumber", other, busy: ["changed"])
-  })
-}
-
-test "a model that was saved meanwhile isn't overwritten"
-    with Fs, Disk, FileInfo, FileControl = system.FakeDisk.new() {
-  newer = model_of([board(1.5, 3.5, 96.0)])
-  io.save("deck", newer)
-  list = list_cuts(small_deck(), lumber.parse(small_lumber))
-  expect save_labels("deck", small_deck(), list) fails Failure.write_failed(_)
-  expect io.read("deck") == newer
-}
-
-test "the sample never replaces a file" with scenarios {
-  with_tool(() => {
-    expect run_command("sample deck")
-      == CommandResult { exit_code: 3, stderr: "cutlist: \"deck\": it already exists\n" }
-    expect saved_deck() == small_deck()
-  })
-}
-
-test "the sample deck has the cut list in examples/" with scenarios {
-  with_tool(() => {
-    write_file("lumber", sample_lumber)
-    expect run_command("sample new") == CommandResult {}
-    expect run_command("cut new lumber") == CommandResult { stdout: sample_list.utf8_lossy() }
   })
 }
 
@@ -190,18 +138,6 @@ test "decking that's listed as 5.455\" wide doesn't match the sample's" with sce
     expect printout.unrecognized_of(ran.stdout) == unrecognized
     expect printout.totals_of(ran.stdout) == [66, 29, 9, 37]
   })
-}
-
-test "a changed byte never loses a solid, hangs or panics" (position: u16, byte: u8) {
-  var bytes = small_deck()
-  bytes[Int(position) % bytes.size] = byte
-  stocks = lumber.parse(small_lumber)
-  solids = tasks.isolated(limits: tasks.Limits { cpu: :total(5s), memory: 1 << 28 }, () => {
-    list = list_cuts(bytes, stocks) catch _ { return none }
-    some(list.groups.flat_map(group => group.solids) + list.unrecognized.map(shape => shape.solid))
-  })
-
-  if solids is some(listed) { expect listed.sorted() == [0, 1, 2, 3, 4] }
 }
 
 // ## Quotes in the lumber list
@@ -253,6 +189,58 @@ test "quoted cells without a line break are read" with scenarios {
     expect cut_sample("--plan", quoted)
       == CommandResult { stdout: after_sample_list(sample_plan.utf8_lossy()) }
   })
+}
+
+// ## Saving labels
+
+test "the labels in the model are the list's, and nothing else changes" with scenarios {
+  with_tool(() => {
+    for _ in 0..2 {
+      expect run_command("cut deck lumber") == CommandResult { stdout: small_list }
+      expect model.decode(saved_deck()).labels == ["C", "A", "", "C", "B"]
+      expect model.encode(model.decode(saved_deck()).geometry) == small_deck()
+    }
+  })
+}
+
+test "no stale label is left after the lumber list changes" with scenarios {
+  with_tool(() => {
+    expect run_command("cut deck lumber").exit_code == 0
+    write_file("lumber", "name,thickness,width\n2x6,1.5,5.5\n")
+    expect run_command("cut deck lumber").exit_code == 0
+    expect model.decode(saved_deck()).labels == ["A", "B", "", "A", "C"]
+    write_file("lumber", "name,thickness,width\n2x4,1.5,3.5\n")
+    expect run_command("cut deck lumber").exit_code == 0
+    expect model.decode(saved_deck()).labels == ["", "A", "", "", "B"]
+  })
+}
+
+test "a dry run leaves the model alone" with scenarios {
+  with_tool(() => {
+    expect run_command("cut deck lumber --dry-run") == CommandResult { stdout: small_list }
+    expect saved_deck() == small_deck()
+  })
+}
+
+test "whatever fails, the model has the old labels or the new ones" with scenarios {
+  with_tool(() => check_all_or_nothing("cut deck lumber"))
+}
+
+test "two runs at once act as if one ran after the other" with scenarios {
+  other = each("cut deck lumber", "cut deck lumber --dry-run", "cut deck short")
+  with_tool(() => {
+    write_file("short", "name,thickness,width\n2x6,1.5,5.5\n")
+    check_concurrent("cut deck lumber", other, busy: ["changed"])
+  })
+}
+
+test "a model that was saved meanwhile isn't overwritten"
+    with Fs, Disk, FileInfo, FileControl = system.FakeDisk.new() {
+  newer = model_of([board(1.5, 3.5, 96.0)])
+  io.save("deck", newer)
+  list = list_cuts(small_deck(), lumber.parse(small_lumber))
+  expect save_labels("deck", small_deck(), list) fails Failure.write_failed(_)
+  expect io.read("deck") == newer
 }
 
 // ## Any deck, against a plain tally of what went into it

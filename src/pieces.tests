@@ -1,8 +1,11 @@
+// What plain boards, and solids that aren't, are found to be. features/ has the other subjects.
 import vectors { vec3 }
 import ./drafting { Shape, Slope, board, sawn, slab }
 import ./model { Geometry, Point }
 import ./testing/findings { finding_for, finding_in, stocks_of, summary }
 import ./testing/shapes { Setting, solid_with_loops }
+
+// ## Plain boards
 
 test "the long direction is the length, if the list allows it" {
   expect summary(board(1.5, 5.5, 96.0)) == "2x6 96\""
@@ -30,6 +33,17 @@ test "lumber of just the drawn size wins over an earlier line that's 1/32\" off"
   stocks = stocks_of("dry,3.5,3.5\nwet,3.5,3 17/32")
   expect finding_for(board(3.5, 3.53125, 96.0), stocks) == :piece(Piece(1, 96 * 64, Cuts {}))
 }
+
+test "a sawn board gives back its length and settings" (left: Setting, right: Setting, extra: u8) {
+  shape = board(1.5, 5.5, 20.0 + F64(extra) / 7.0, left.slope(), right.slope())
+  xs = shape.faces.flat_map(face => face.map(corner => corner.x)).sorted_by(x => x)
+  :piece(piece) = finding_for(shape) else panic("it's a 2x6")
+  expect piece.stock == 1
+  expect piece.cuts == Cuts { left: left.end(), right: right.end() }.standard()
+  expect (F64(piece.length) / 64.0 - (xs[xs.size - 1] - xs[0])).abs() < 0.0333
+}
+
+// ## Solids that only look like boards
 
 // Makes one solid of a 96" 2x6 and another slab, whose caps become loops of its bottom and top.
 fn board_and_slab(outline: [(F64, F64)]) -> Geometry {
@@ -76,17 +90,6 @@ test "a board with a loose film on it is no plain board" {
   film = board(0.001, 1.0, 1.0).moved(vec3(10.0, 0.0, 0.75))
   expect finding_for(Shape { faces: board(1.5, 5.5, 96.0).faces + film.faces })
     == :unrecognized(:not_a_board)
-}
-
-// ## Sawing what the list says
-
-test "a sawn board gives back its length and settings" (left: Setting, right: Setting, extra: u8) {
-  shape = board(1.5, 5.5, 20.0 + F64(extra) / 7.0, left.slope(), right.slope())
-  xs = shape.faces.flat_map(face => face.map(corner => corner.x)).sorted_by(x => x)
-  :piece(piece) = finding_for(shape) else panic("it's a 2x6")
-  expect piece.stock == 1
-  expect piece.cuts == Cuts { left: left.end(), right: right.end() }.standard()
-  expect (F64(piece.length) / 64.0 - (xs[xs.size - 1] - xs[0])).abs() < 0.0333
 }
 
 // ## A model of "the same board", which knows only corners

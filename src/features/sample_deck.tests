@@ -1,7 +1,25 @@
 // What each command does with the sample deck.
 import server/scenarios { CommandResult, run_command, write_file }
 import ../main { with_tool }
-import ../testing/commands { refusal }
+import ../testing/commands { refusal, sample_list, sample_lumber, saved_deck, small_deck }
+
+test "the sample deck has the cut list in examples/" with scenarios {
+  with_tool(() => {
+    write_file("lumber", sample_lumber)
+    expect run_command("sample new") == CommandResult {}
+    expect run_command("cut new lumber") == CommandResult { stdout: sample_list.utf8_lossy() }
+  })
+}
+
+test "the sample never replaces a file" with scenarios {
+  with_tool(() => {
+    expect run_command("sample deck")
+      == CommandResult { exit_code: 3, stderr: "cutlist: \"deck\": it already exists\n" }
+    expect saved_deck() == small_deck()
+  })
+}
+
+// ## Several runs on one model
 
 const spreadsheet = """
   Width,price, Name ,THICKNESS
