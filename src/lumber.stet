@@ -1,6 +1,4 @@
-// The lumber list, and which of its sizes a cross section is or can be ripped from.
-import csv
-import ./inches
+// Chooses which lumber a cross section is, or can be ripped from.
 
 // How far a drawing may be from the list in each direction: 1/32".
 pub const slack = 2
@@ -10,107 +8,6 @@ pub data Stock { name: Text, thickness: Size, width: Size }
 
 // A length that lumber is sold in.
 pub type Feet = Int where 1 <= it <= 100
-
-pub type ListError = no_lumber | missing_column(Text) | bad_line(Int, Problem)
-
-pub table Problem | message: Str {
-  no_name         | "the name is blank"
-  bad_size        | "a size has to be in inches, such as 1.5 or 1 1/2"
-  same_name       | "an earlier line has the same name"
-  same_size       | "an earlier line has the same size, so a shape can't tell them apart"
-  bad_lengths     | "lengths have to be whole feet from 1 to 100, such as 8 12 16"
-  misaligned      | "it needs one cell for each column, with spaces between its lengths"
-  line_break      | "a cell can't hold a line break, so each quote has to be closed on the same line"
-}
-
-pub ListError is Shown {
-  fn text(self) -> Text {
-    match self {
-      :no_lumber => "the list has no lumber in it"
-      :missing_column(name) => "the first line has no column called {name}"
-      :bad_line(line, problem) => "line {line}: {problem.message}"
-    }
-  }
-}
-
-// Reads CSV with the columns name, thickness and width. Any others are ignored.
-pub fn parse(text: Str) -> List<Stock> {
-  var reader = open_list(text)
-  var list = List<Stock>(), names = Set<Text>(), sizes = Set<(Size, Size)>()
-  while reader.next() {
-    stock = read_stock(reader)
-    if not names.add(stock.name) { fail ListError.bad_line(reader.line, :same_name) }
-    if not sizes.add((stock.thickness, stock.width)) {
-      fail ListError.bad_line(reader.line, :same_size)
-    }
-
-    list.push(stock)
-  }
-
-  if list.is_empty() { fail ListError.no_lumber }
-  list
-}
-
-// Reads the column `lengths`, which only a plan needs. Returns each lumber's, shortest first.
-pub fn parse_lengths(text: Str) -> List<List<Feet>> {
-  var reader = open_list(text), sold = List<List<Feet>>()
-  if not reader.names.has("lengths") { fail ListError.missing_column("lengths") }
-
-  loop {
-    // Lengths that are separated by commas spill out of their cell.
-    has_line = reader.next() catch csv.ParseError { line, kind: :wrong_cell_count } {
-      fail ListError.bad_line(line, :misaligned)
-    }
-
-    if not has_line { return sold }
-    sold.push(read_lengths(reader))
-  }
-}
-
-fn open_list(text: Str) -> csv.Reader {
-  for index, line in text.lines() {
-    if starts_broken_cell(line) { fail ListError.bad_line(index + 1, :line_break) }
-  }
-
-  var reader = csv.named_reader(text, ',')
-  reader.rename_columns(name => name.trim().lower_ascii())
-  reader
-}
-
-// CSV lets a quoted cell run over several lines, so two ditto marks would hide a line between them.
-// A line's other mistakes are left for the reader to name.
-fn starts_broken_cell(line: Str) -> Bool {
-  rows = csv.rows(line, ',') catch e { return e.kind is :unclosed_quote }
-  rows.any(row => row.any(cell => cell.has('\r')))
-}
-
-fn read_lengths(reader: csv.Reader) -> List<Feet> {
-  var lengths = List<Feet>()
-  for word in read_cell(reader, "lengths").words() {
-    lengths.push(parse_feet(word) else fail ListError.bad_line(reader.line, :bad_lengths))
-  }
-
-  lengths.sort()
-  lengths.dedup()
-  lengths
-}
-
-fn parse_feet(word: Str) -> Feet? { Feet.of(try word.parse_digits(10)) }
-
-fn read_stock(reader: csv.Reader) -> Stock {
-  name = read_cell(reader, "name")
-  if name.is_empty() { fail ListError.bad_line(reader.line, :no_name) }
-  (a, b) = (read_size(reader, "thickness"), read_size(reader, "width"))
-  Stock { name, thickness: min(a, b), width: max(a, b) }
-}
-
-fn read_cell(reader: csv.Reader, column: Str) -> Text {
-  (reader.get(column) else fail ListError.missing_column(column)).trim()
-}
-
-fn read_size(reader: csv.Reader, column: Str) -> Size {
-  inches.parse(read_cell(reader, column)) else fail ListError.bad_line(reader.line, :bad_size)
-}
 
 // Matches a board as it lies on the saw. On its edge it's still the same lumber, which fits that
 // way up only if it's square, or nearly so.

@@ -9,6 +9,7 @@ import ./inches
 import ./labels
 import ./links
 import ./lumber { Stock }
+import ./lumber_list
 import ./model
 import ./pieces
 import ./plan { Plan, Supplies }
@@ -189,8 +190,8 @@ fn write_sample(path: Path) {
 fn read_lumber(path: Path, saw: Saw?) -> (List<Stock>, Supplies?) {
   text = io.read_text(path) catch e { fail Failure.bad_input("{e}") }
   {
-    supplies = saw.map(given => Supplies { lengths: lumber.parse_lengths(text), saw: given })
-    (lumber.parse(text), supplies)
+    supplies = saw.map(given => Supplies { lengths: lumber_list.parse_lengths(text), saw: given })
+    (lumber_list.parse(text), supplies)
   } catch e {
     fail Failure.bad_input("{path}: {e}")
   }

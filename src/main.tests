@@ -5,10 +5,7 @@ import server/scenarios {
   CommandResult, check_all_or_nothing, check_concurrent, run_command, write_file,
 }
 import ./drafting { Shape, board, sawn }
-import ./testing/commands {
-  after_sample_list, cut_sample, model_of, refusal, sample_list, sample_lumber, sample_plan,
-  saved_deck, small_deck, small_list, small_lumber,
-}
+import ./testing/commands { model_of, refusal, saved_deck, small_deck, small_list, small_lumber }
 import ./testing/printout
 
 // Runs a test's commands on a machine that has the files deck and lumber.
@@ -71,7 +68,7 @@ test "input that can't be used is refused, and its file is named" with scenarios
 test "a changed byte never loses a solid, hangs or panics" (position: u16, byte: u8) {
   var bytes = small_deck()
   bytes[Int(position) % bytes.size] = byte
-  stocks = lumber.parse(small_lumber)
+  stocks = lumber_list.parse(small_lumber)
   solids = tasks.isolated(limits: tasks.Limits { cpu: :total(5s), memory: 1 << 28 }, () => {
     list = list_cuts(bytes, stocks) catch _ { return none }
     some(list.groups.flat_map(group => group.solids) + list.unrecognized.map(shape => shape.solid))
@@ -99,95 +96,6 @@ test "show prints each solid's label and its middle" with scenarios {
       """
     expect run_command("show deck") == CommandResult { stdout }
     expect run_command("show lumber") == refusal("lumber: this isn't a deck model")
-  })
-}
-
-// The sample's lumber list, with this thickness and width for its decking.
-fn with_decking(sizes: Str) -> List<u8> { sample_lumber.replace("5/4x6,1,5 1/2", "5/4x6,{sizes}") }
-
-test "a lumber list with a fraction that's a whole inch is refused" with scenarios {
-  with_tool(() => {
-    expect cut_sample("", with_decking(each("4/4,5 1/2", "1,4 2/2")))
-      == refusal("lumber: line 10: a size has to be in inches, such as 1.5 or 1 1/2")
-  })
-}
-
-test "decking that's listed as 5.465\" wide matches the sample's" with scenarios {
-  with_tool(() => {
-    expect cut_sample("", with_decking("1,5.465"))
-      == CommandResult { stdout: sample_list.utf8_lossy() }
-  })
-}
-
-test "decking that's listed as 5.455\" wide doesn't match the sample's" with scenarios {
-  with_tool(() => {
-    ran = cut_sample("", with_decking("1,5.455"))
-    expect ran.exit_code == 0
-    expect printout.lines_of(ran.stdout)
-      == printout.lines_of(sample_list.utf8_lossy()).filter(line => line.lumber != "5/4x6")
-
-    var unrecognized = List<(Int, Text)>()
-    for solid in 1..=64 {
-      if solid is 1 | 2 | 53 | 54 {
-        unrecognized.push((solid, "not a plain board with one straight cut at each end"))
-      } else if solid >= 30 {
-        unrecognized.push((solid, "no lumber in the list is 1\" x 5 1/2\""))
-      }
-    }
-
-    expect printout.unrecognized_of(ran.stdout) == unrecognized
-    expect printout.totals_of(ran.stdout) == [66, 29, 9, 37]
-  })
-}
-
-// ## Quotes in the lumber list
-
-const noted_lumber = """
-  name,thickness,width,lengths,notes
-  4x4,3 1/2,3 1/2,8 10 12,treated
-  2x10,1 1/2,9 1/4,12 16,ditto
-  2x8,1 1/2,7 1/4,8 12 16,ditto
-  2x4,1 1/2,3 1/2,8 10 12,cedar
-  5/4x6,1,5 1/2,8 10 12 16,
-
-  """
-
-const notes_first = """
-  name,notes,thickness,width,lengths
-  4x4,treated,3 1/2,3 1/2,8 10 12
-  2x10,",1 1/2,9 1/4,12 16
-  2x8,",1 1/2,7 1/4,8 12 16
-  2x4,cedar,1 1/2,3 1/2,8 10 12
-  5/4x6,cedar,1,5 1/2,8 10 12 16
-
-  """
-
-test "ditto marks, or a note or heading of two lines, are refused" with scenarios {
-  (line, lumber_list) = each(
-    (3, noted_lumber.replace("ditto", "\"")),
-    (3, copy notes_first),
-    (5, noted_lumber.replace("cedar", "\"cedar,\nspecial order\"")),
-    (1, noted_lumber.replace("notes", "\"yard\nnotes\"").replace("\n", "\r\n")),
-  )
-
-  options = each("", "--plan")
-  problem = "a cell can't hold a line break, so each quote has to be closed on the same line"
-  with_tool(() => {
-    expect cut_sample(options, lumber_list) == refusal("lumber: line {line}: {problem}")
-    expect saved_deck() == model_of(sample.deck())
-  })
-}
-
-test "quoted cells without a line break are read" with scenarios {
-  quoted = noted_lumber
-    .replace("treated", `"treated, no. 2"`)
-    .replace("ditto", "\"\"\"\"")
-    .replace("cedar", `"16"" on center"`)
-    .replace(",\n", ",\"\"\n")
-    .replace("\n", "\r\n")
-  with_tool(() => {
-    expect cut_sample("--plan", quoted)
-      == CommandResult { stdout: after_sample_list(sample_plan.utf8_lossy()) }
   })
 }
 
@@ -238,7 +146,7 @@ test "a model that was saved meanwhile isn't overwritten"
     with Fs, Disk, FileInfo, FileControl = system.FakeDisk.new() {
   newer = model_of([board(1.5, 3.5, 96.0)])
   io.save("deck", newer)
-  list = list_cuts(small_deck(), lumber.parse(small_lumber))
+  list = list_cuts(small_deck(), lumber_list.parse(small_lumber))
   expect save_labels("deck", small_deck(), list) fails Failure.write_failed(_)
   expect io.read("deck") == newer
 }

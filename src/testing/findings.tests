@@ -3,12 +3,15 @@ import ../drafting { Shape, geometry_of }
 import ../inches
 import ../links
 import ../lumber { Stock }
+import ../lumber_list
 import ../model { Geometry }
 import ../pieces { Finding }
 
 // Takes lines of a lumber list, each with a name, a thickness and a width.
 pub fn stocks_of(lines: Str) -> List<Stock> {
-  lumber.parse("name,thickness,width\n{lines}\n") catch e { panic("a test's lumber is sound: {e}") }
+  lumber_list.parse("name,thickness,width\n{lines}\n") catch e {
+    panic("a test's lumber is sound: {e}")
+  }
 }
 
 pub const usual_stocks: List<Stock> =
