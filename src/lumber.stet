@@ -9,6 +9,10 @@ pub data Stock { name: Text, thickness: Size, width: Size }
 // A length that lumber is sold in.
 pub type Feet = Int where 1 <= it <= 100
 
+// One line of the lumber list. Its lengths are shortest first. They're kept apart from the stock,
+// so that the cut list, which is only given stocks, can't depend on them.
+pub data Listing { stock: Stock, lengths: List<Feet> }
+
 // Matches a board as it lies on the saw. On its edge it's still the same lumber, which fits that
 // way up only if it's square, or nearly so.
 pub fn find_as_laid(list: [Stock], height: Size, depth: Size) -> Size? {

@@ -1,7 +1,7 @@
 // Reads the lumber list, which is CSV.
 import csv
 import ./inches
-import ./lumber { Feet, Stock }
+import ./lumber { Feet, Listing, Stock }
 
 pub type ListError = no_lumber | missing_column(Text) | bad_line(Int, Problem)
 
@@ -25,38 +25,29 @@ pub ListError is Shown {
   }
 }
 
-// Reads CSV with the columns name, thickness and width. Any others are ignored.
-pub fn parse(text: Str) -> List<Stock> {
+// Reads the columns name, thickness and width. Only a plan needs the column `lengths`, so otherwise
+// that's ignored like any other, and no listing has a length.
+pub fn parse(text: Str, needs_lengths: Bool) -> List<Listing> {
   var reader = open_list(text)
-  var list = List<Stock>(), names = Set<Text>(), sizes = Set<(Size, Size)>()
-  while reader.next() {
-    stock = read_stock(reader)
-    if not names.add(stock.name) { fail ListError.bad_line(reader.line, :same_name) }
-    if not sizes.add((stock.thickness, stock.width)) {
-      fail ListError.bad_line(reader.line, :same_size)
+  if needs_lengths and not reader.names.has("lengths") { fail ListError.missing_column("lengths") }
+
+  var listings = List<Listing>(), seen = Seen {}, first_mistake: ListError? = none
+  while next_line(edit reader, needs_lengths) {
+    lengths = if needs_lengths { read_lengths(reader) } else { List<Feet>() }
+    stock = read_new_stock(reader, edit seen) catch mistake {
+      if not needs_lengths { fail mistake }
+
+      // A mistake in any line's lengths is named first, so this one waits until they're all read.
+      if first_mistake is none { first_mistake = mistake }
+      continue
     }
 
-    list.push(stock)
+    listings.push(Listing { stock, lengths })
   }
 
-  if list.is_empty() { fail ListError.no_lumber }
-  list
-}
-
-// Reads the column `lengths`, which only a plan needs. Returns each lumber's, shortest first.
-pub fn parse_lengths(text: Str) -> List<List<Feet>> {
-  var reader = open_list(text), sold = List<List<Feet>>()
-  if not reader.names.has("lengths") { fail ListError.missing_column("lengths") }
-
-  loop {
-    // Lengths that are separated by commas spill out of their cell.
-    has_line = reader.next() catch csv.ParseError { line, kind: :wrong_cell_count } {
-      fail ListError.bad_line(line, :misaligned)
-    }
-
-    if not has_line { return sold }
-    sold.push(read_lengths(reader))
-  }
+  if first_mistake is some(mistake) { fail mistake }
+  if listings.is_empty() { fail ListError.no_lumber }
+  listings
 }
 
 fn open_list(text: Str) -> csv.Reader {
@@ -76,6 +67,15 @@ fn starts_broken_cell(line: Str) -> Bool {
   rows.any(row => row.any(cell => cell.has('\r')))
 }
 
+fn next_line(edit reader: csv.Reader, needs_lengths: Bool) -> Bool {
+  if not needs_lengths { return reader.next() }
+
+  // Lengths that are separated by commas spill out of their cell, so the message explains them.
+  reader.next() catch csv.ParseError { line, kind: :wrong_cell_count } {
+    fail ListError.bad_line(line, :misaligned)
+  }
+}
+
 fn read_lengths(reader: csv.Reader) -> List<Feet> {
   var lengths = List<Feet>()
   for word in read_cell(reader, "lengths").words() {
@@ -88,6 +88,19 @@ fn read_lengths(reader: csv.Reader) -> List<Feet> {
 }
 
 fn parse_feet(word: Str) -> Feet? { Feet.of(try word.parse_digits(10)) }
+
+// The names and sizes of the earlier lines.
+data Seen { names: Set<Text> = Set(), sizes: Set<(Size, Size)> = Set() }
+
+fn read_new_stock(reader: csv.Reader, edit seen: Seen) -> Stock {
+  stock = read_stock(reader)
+  if not seen.names.add(stock.name) { fail ListError.bad_line(reader.line, :same_name) }
+  if not seen.sizes.add((stock.thickness, stock.width)) {
+    fail ListError.bad_line(reader.line, :same_size)
+  }
+
+  stock
+}
 
 fn read_stock(reader: csv.Reader) -> Stock {
   name = read_cell(reader, "name")

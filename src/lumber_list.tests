@@ -7,15 +7,27 @@ import ./testing/commands {
 }
 import ./testing/printout
 
-// ## Names and sizes
+fn stocks_in(text: Str) -> List<Stock> {
+  parse(text, needs_lengths: false).map(listing => listing.stock)
+}
 
-fn complaint(text: Str) -> Text {
-  _ = parse(text) catch e { return "{e}" }
+fn lengths_in(text: Str) -> List<List<Feet>> {
+  parse(text, needs_lengths: true).map(listing => listing.lengths)
+}
+
+fn complaint(text: Str, needs_lengths: Bool = false) -> Text {
+  _ = parse(text, needs_lengths) catch e { return "{e}" }
   "none"
 }
 
+fn lengths_complaint(text: Str) -> Text { complaint(text, needs_lengths: true) }
+
+// ## Names and sizes
+
 test "a list from a spreadsheet is read" {
-  expect parse("\u{feff}Width, Name ,price,thickness\r\n5 1/2, 5/4x6 ,9,1\r\n\r\n1.5,2x4,4,3.5\r\n")
+  expect stocks_in(
+    "\u{feff}Width, Name ,price,thickness\r\n5 1/2, 5/4x6 ,9,1\r\n\r\n1.5,2x4,4,3.5\r\n"
+  )
     == [
       Stock { name: "5/4x6", thickness: 64, width: 352 },
       Stock { name: "2x4", thickness: 96, width: 224 },
@@ -32,7 +44,7 @@ test "a mistake in the list is named" {
   expect complaint("{head}2x4,2,4\n") == "line 3: an earlier line has the same name"
   expect complaint("{head}cedar,3 1/2,1 1/2\n")
     == "line 3: an earlier line has the same size, so a shape can't tell them apart"
-  expect parse("{head}2x6,1.5\n") fails csv.ParseError { line: 3, kind: :wrong_cell_count }
+  expect stocks_in("{head}2x6,1.5\n") fails csv.ParseError { line: 3, kind: :wrong_cell_count }
 }
 
 // The sample's lumber list, with this thickness and width for its decking.
@@ -77,13 +89,8 @@ test "decking that's listed as 5.455\" wide doesn't match the sample's" with sce
 
 const sold_head = "name,thickness,width, Lengths\n2x4,1.5,3.5,8\n"
 
-fn lengths_complaint(text: Str) -> Text {
-  _ = parse_lengths(text) catch e { return "{e}" }
-  "none"
-}
-
 test "lengths may be in any order, repeated or blank" {
-  expect parse_lengths("{sold_head}2x6,1.5,5.5, 16  1 100 8 16\n\n2x8,1.5,7.25, \n")
+  expect lengths_in("{sold_head}2x6,1.5,5.5, 16  1 100 8 16\n\n2x8,1.5,7.25, \n")
     == [[8], [1, 8, 16, 100], []]
 }
 
@@ -92,7 +99,7 @@ test "a mistake in the lengths is named, but only if they're asked for" {
   text = "{sold_head}2x6,1.5,5.5,12 {bad}\n"
   expect lengths_complaint(text)
     == "line 3: lengths have to be whole feet from 1 to 100, such as 8 12 16"
-  expect parse(text).size == 2
+  expect stocks_in(text).size == 2
 }
 
 test "a missing column or cell for the lengths is named" {
@@ -157,11 +164,11 @@ test "a list that's accepted gives the lumber on every one of its lines" (
   }
 
   if complaint(text) == "none" {
-    expect parse(text).map(stock => (stock.name, stock.width))
+    expect stocks_in(text).map(stock => (stock.name, stock.width))
       == [("1", 64), ("2", 128), ("3", 192)]
   }
 
-  if lengths_complaint(text) == "none" { expect parse_lengths(text) == [[1], [2], [3]] }
+  if lengths_complaint(text) == "none" { expect lengths_in(text) == [[1], [2], [3]] }
 }
 
 // Whatever the rest of the list then seems to say, that's the line to mend.

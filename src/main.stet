@@ -8,7 +8,7 @@ import ./fitting { Saw }
 import ./inches
 import ./labels
 import ./links
-import ./lumber { Stock }
+import ./lumber { Listing, Stock }
 import ./lumber_list
 import ./model
 import ./pieces
@@ -84,10 +84,15 @@ fn cut(model_path: Path, lumber_path: Path, is_dry_run: Bool, saw: Saw?) {
     }
   }
 
-  (stocks, supplies) = read_lumber(lumber_path, saw)
+  listings = read_lumber(lumber_path, needs_lengths: saw is not none)
+  stocks = listings.map(listing => listing.stock)
   bytes = io.read(model_path) catch e { fail Failure.bad_input("{e}") }
   list = list_cuts(bytes, stocks) catch e { fail Failure.bad_input("{model_path}: {e}") }
-  planned = if supplies is some(given) { some(plan.make(list.groups, given)) } else { none }
+  planned = if saw is some(given) {
+    some(plan.make(list.groups, Supplies { listings, saw: given }))
+  } else {
+    none
+  }
 
   // This comes first, so that nobody gets a list whose labels aren't in the model.
   if not is_dry_run { save_labels(model_path, bytes, list) }
@@ -186,15 +191,9 @@ fn write_sample(path: Path) {
   io.save_new(path, bytes) catch e { fail Failure.write_failed("{e}") }
 }
 
-// The list's lengths are only read if there's a saw to plan for.
-fn read_lumber(path: Path, saw: Saw?) -> (List<Stock>, Supplies?) {
+fn read_lumber(path: Path, needs_lengths: Bool) -> List<Listing> {
   text = io.read_text(path) catch e { fail Failure.bad_input("{e}") }
-  {
-    supplies = saw.map(given => Supplies { lengths: lumber_list.parse_lengths(text), saw: given })
-    (lumber_list.parse(text), supplies)
-  } catch e {
-    fail Failure.bad_input("{path}: {e}")
-  }
+  lumber_list.parse(text, needs_lengths) catch e { fail Failure.bad_input("{path}: {e}") }
 }
 
 fn print(text: Str) {

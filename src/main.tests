@@ -16,6 +16,10 @@ pub fn with_tool(scene: fn()) {
   })
 }
 
+fn small_stocks() -> List<Stock> {
+  lumber_list.parse(small_lumber, needs_lengths: false).map(listing => listing.stock)
+}
+
 // ## What's printed, and the exit codes
 
 test "cut prints the cut list" with scenarios {
@@ -68,7 +72,7 @@ test "input that can't be used is refused, and its file is named" with scenarios
 test "a changed byte never loses a solid, hangs or panics" (position: u16, byte: u8) {
   var bytes = small_deck()
   bytes[Int(position) % bytes.size] = byte
-  stocks = lumber_list.parse(small_lumber)
+  stocks = small_stocks()
   solids = tasks.isolated(limits: tasks.Limits { cpu: :total(5s), memory: 1 << 28 }, () => {
     list = list_cuts(bytes, stocks) catch _ { return none }
     some(list.groups.flat_map(group => group.solids) + list.unrecognized.map(shape => shape.solid))
@@ -146,7 +150,7 @@ test "a model that was saved meanwhile isn't overwritten"
     with Fs, Disk, FileInfo, FileControl = system.FakeDisk.new() {
   newer = model_of([board(1.5, 3.5, 96.0)])
   io.save("deck", newer)
-  list = list_cuts(small_deck(), lumber_list.parse(small_lumber))
+  list = list_cuts(small_deck(), small_stocks())
   expect save_labels("deck", small_deck(), list) fails Failure.write_failed(_)
   expect io.read("deck") == newer
 }

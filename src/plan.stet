@@ -4,7 +4,7 @@ import ./cheapest
 import ./cut_list { Group }
 import ./first_fit
 import ./fitting { Board, Load, Part, Saw }
-import ./lumber { Feet }
+import ./lumber { Feet, Listing }
 
 // Some boards that are sawn alike. Each gives one piece for each of the labels, which are in order.
 pub data Row { stock: Size, boards: Size, feet: Feet, offcut: Size, labels: List<Size> }
@@ -15,8 +15,10 @@ pub fn Plan.pieces_left_out(self, groups: [Group]) -> Int {
   @left_out.sum(label => groups[label].solids.size)
 }
 
-// The lengths that each lumber is sold in, shortest first, and the saw that will cut them.
-pub data Supplies { lengths: List<List<Feet>>, saw: Saw }
+// The lumber that's on sale, and the saw that will cut it.
+pub data Supplies { listings: List<Listing>, saw: Saw }
+
+fn Supplies.lengths_of(self, stock: Size) -> [Feet] { @listings[stock].lengths }
 
 // A board is ripped once, from end to end, or not at all. So only pieces of one width can share it.
 data Strip { stock: Size, ripped_to: Size? }
@@ -58,7 +60,7 @@ fn is_too_long(group: Group, supplies: Supplies) -> Bool {
   claim result == not fits_some_length(group, supplies)
 
   alone = Load { pieces: 1, length: group.piece.length }
-  not supplies.lengths[group.piece.stock].any(feet => supplies.saw.fits(alone, feet))
+  not supplies.lengths_of(group.piece.stock).any(feet => supplies.saw.fits(alone, feet))
 }
 
 fn part_for(label: Size, groups: [Group], saw: Saw) -> Part {
@@ -69,10 +71,10 @@ fn part_for(label: Size, groups: [Group], saw: Saw) -> Part {
 fn boards_by_lumber(wanted: Map<Strip, List<Part>>, supplies: Supplies) -> List<List<Board>> {
   strips = wanted.keys()
   packed = parallel.filled_by(strips.size, at => {
-    pack(wanted[strips[at]], supplies.lengths[strips[at].stock], supplies.saw)
+    pack(wanted[strips[at]], supplies.lengths_of(strips[at].stock), supplies.saw)
   })
 
-  var by_lumber: List<List<Board>> = List.filled(supplies.lengths.size, [])
+  var by_lumber: List<List<Board>> = List.filled(supplies.listings.size, [])
   for at, boards in take packed { by_lumber[strips[at].stock].append(boards) }
   by_lumber
 }
@@ -141,7 +143,7 @@ fn can_saw(row: Row, groups: [Group], supplies: Supplies) -> Bool {
     and row.labels.all(
       label => groups[label].piece.ripped_to == groups[row.labels[0]].piece.ripped_to
     )
-    and supplies.lengths[row.stock].has(row.feet)
+    and supplies.lengths_of(row.stock).has(row.feet)
     and supplies.saw.fits(load_of(row.labels, groups, supplies.saw), row.feet)
 }
 
@@ -154,15 +156,15 @@ fn add_pieces(edit sawn: [Int], row: Row) {
 // ## What a plan has to do, apart from the code above
 
 spec fn fits_some_length(group: Group, supplies: Supplies) -> Bool {
-  supplies.lengths.get(group.piece.stock) is some(lengths)
-    and any feet in lengths { group.piece.length + 2 * supplies.saw.trim <= feet * 12 * 64 }
+  supplies.listings.get(group.piece.stock) is some(listing)
+    and any feet in listing.lengths { group.piece.length + 2 * supplies.saw.trim <= feet * 12 * 64 }
 }
 
 // The board is on sale and is its pieces' own lumber, and they all have one width. It has room for
 // them and both trims, even if the cut that eats most comes between all neighbors.
 spec fn is_sawable(row: Row, groups: [Group], supplies: Supplies) -> Bool {
-  supplies.lengths.get(row.stock) is some(lengths)
-    and lengths.has(row.feet)
+  supplies.listings.get(row.stock) is some(listing)
+    and listing.lengths.has(row.feet)
     and every label in row.labels {
       groups.get(label) is some(group)
         and group.piece.stock == row.stock

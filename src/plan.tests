@@ -15,9 +15,15 @@ fn group(
   Group { piece, solids: List.filled(count, 0) }
 }
 
+// Takes each lumber's lengths, since the plan doesn't look at its name or its sizes.
+pub fn selling(sold: [List<Feet>], saw: Saw = Saw {}) -> Supplies {
+  stock = lumber.Stock { name: "any", thickness: 96, width: 352 }
+  Supplies { listings: sold.map(lengths => Listing { stock, lengths }), saw }
+}
+
 test "a piece comes from its own lumber, and is left out if that's too short" {
   groups = [group(2, 0, 97), group(3, 0, 96), group(1, 1, 10), group(2, 3, 97, 450)]
-  supplies = Supplies { lengths: [[8], [], [20], [8, 10, 12]], saw: Saw {} }
+  supplies = selling([[8], [], [20], [8, 10, 12]])
   expect make(groups, supplies) == Plan {
     rows: [
       Row { stock: 0, boards: 3, feet: 8, offcut: 0, labels: [1] },
@@ -35,7 +41,7 @@ test "only pieces of one width share a board, and a lumber's boards still go lon
     group(1, 0, 10, ripped_to: 208),
     group(1, 0, 30, ripped_to: 64),
   ]
-  expect make(groups, Supplies { lengths: [[8, 10, 16]], saw: Saw { kerf: 0 } }).rows == [
+  expect make(groups, selling([[8, 10, 16]], Saw { kerf: 0 })).rows == [
     Row { stock: 0, boards: 1, feet: 10, offcut: 10 * 64, labels: [1, 1, 2] },
     Row { stock: 0, boards: 1, feet: 8, offcut: 76 * 64, labels: [0] },
     Row { stock: 0, boards: 1, feet: 8, offcut: 66 * 64, labels: [3] },
@@ -60,7 +66,7 @@ test "rows go longest first, and then by who has more of the first label where t
 
 test "the plan's check refuses a plan that wouldn't give each piece once" {
   groups = [group(2, 0, 48), group(1, 1, 48), group(1, 1, 200)]
-  supplies = Supplies { lengths: [[8, 10], [8, 10]], saw: Saw {} }
+  supplies = selling([[8, 10], [8, 10]])
   pair = Row { stock: 0, boards: 1, feet: 10, offcut: 0, labels: [0, 0] }
   single = Row { stock: 1, boards: 1, feet: 8, offcut: 0, labels: [1] }
   expect gives_every_piece([pair, single], groups, supplies)
@@ -81,7 +87,7 @@ test "the plan's check refuses a plan that wouldn't give each piece once" {
 
 test "the plan's check refuses a board that would have two widths" {
   groups = [group(1, 0, 10, ripped_to: each(none, some(212))), group(1, 0, 10, ripped_to: 208)]
-  supplies = Supplies { lengths: [[8]], saw: Saw {} }
+  supplies = selling([[8]])
   shared = Row { stock: 0, boards: 1, feet: 8, offcut: 0, labels: [0, 1] }
   expect not gives_every_piece([shared], groups, supplies)
   expect gives_every_piece(
@@ -93,7 +99,7 @@ test "the plan's check refuses a board that would have two widths" {
 
 // By hand, three of these would go on each 16' board, and a foot of it would be wasted.
 test "pieces that are left out don't count toward the limits on buying the least" {
-  supplies = Supplies { lengths: [[10, 16]], saw: Saw { kerf: 0 } }
+  supplies = selling([[10, 16]], Saw { kerf: 0 })
   too_long = List.filled_by(5, i => group(9, 0, 300 - i))
   planned = make(too_long + [group(40, 0, 60)], supplies)
   expect planned.rows == [Row { stock: 0, boards: 20, feet: 10, offcut: 0, labels: [5, 5] }]
@@ -127,7 +133,7 @@ test "each width of a lumber gets the least possible, or no more than the owner 
     }
   }
 
-  planned = make(groups, Supplies { lengths: sold, saw })
+  planned = make(groups, selling(sold, saw))
   expect planned.left_out.size == groups.size - jobs.values().sum(job => job.parts.size)
   for (stock, ripped_to), job in jobs {
     rows = planned.rows.filter(

@@ -1,5 +1,4 @@
 import ./cuts { Cuts }
-import ./fitting { Saw }
 import ./pieces { Finding, Piece }
 import ./testing/printout { table_with }
 
@@ -14,7 +13,7 @@ fn found(count: Size, stock: Size, length: Size) -> List<Finding> {
 
 fn printed(findings: [Finding]) -> Text {
   list = cut_list.build(findings)
-  text(plan.make(list.groups, plan.Supplies { lengths: [[6, 8], []], saw: Saw {} }), list, stocks)
+  text(plan.make(list.groups, plan.selling([[6, 8], []])), list, stocks)
 }
 
 test "a plan has four parts, and only its totals have commas" {
@@ -64,7 +63,7 @@ test "each board to saw is called what the cut list calls its pieces" (picks: Li
     Finding.piece(Piece(stock % 2, 64 + Int(length % 4) * 2000, Cuts {}, ripped_to))
   }))
 
-  supplies = plan.Supplies { lengths: [[6, 8], [8]], saw: Saw {} }
+  supplies = plan.selling([[6, 8], [8]])
   output = text(plan.make(list.groups, supplies), list, stocks)
   lumber_of = Map.of(table_with("Label", report.cut_list(list, stocks)), row => (row[0], row[2]))
   for row in table_with("Offcut", output) {

@@ -9,9 +9,11 @@ import ../pieces { Finding }
 
 // Takes lines of a lumber list, each with a name, a thickness and a width.
 pub fn stocks_of(lines: Str) -> List<Stock> {
-  lumber_list.parse("name,thickness,width\n{lines}\n") catch e {
+  listings = lumber_list.parse("name,thickness,width\n{lines}\n", needs_lengths: false) catch e {
     panic("a test's lumber is sound: {e}")
   }
+
+  listings.map(listing => listing.stock)
 }
 
 pub const usual_stocks: List<Stock> =
