@@ -70,14 +70,16 @@ fn cut(model_path: Path, lumber_path: Path, is_dry_run: Bool, saw: Saw?) {
   // is for that same list, and only adds to what's printed.
   claim before print(text) {
     any io.read(path, _) returned contents {
-      path == model_path and any list_cuts(measured, yard) returned made {
+      path == model_path and any list_cuts(measured, listed_stocks) returned made {
         measured == contents
           and (is_dry_run or save_labels(model_path, measured, made) returned _)
           and if saw is none {
-            text == report.cut_list(made, yard)
+            text == report.cut_list(made, listed_stocks)
           } else {
             any plan.make(groups, sold) returned outcome {
-              groups == made.groups and sold.saw == saw and text == with_plan(made, yard, outcome)
+              groups == made.groups
+                and sold.saw == saw
+                and text == with_plan(made, listed_stocks, outcome)
             }
           }
       }

@@ -1,4 +1,4 @@
-// Decides what each solid is: a piece of lumber from the list, or something else.
+// Decides what each solid is: a piece of some lumber, or something else.
 import parallel
 import ./cuts { Cuts, can_turn_into }
 import ./inches

@@ -10,7 +10,7 @@ import ./testing/shapes { board_by_edge }
 import ./report
 import ./testing/findings { finding_for, stocks_of }
 
-const yard: List<(Text, F64, F64)> = [
+const lumber_sizes: List<(Text, F64, F64)> = [
   ("2x6", 1.5, 5.5),
   ("4x4", 3.5, 3.5),
   ("6x6", 5.5, 5.5),
@@ -21,8 +21,9 @@ const yard: List<(Text, F64, F64)> = [
 ]
 
 fn printed_for(design: Shape) -> Text {
-  stocks =
-    stocks_of(yard.map(((name, thickness, width)) => "{name},{thickness},{width}").join("\n"))
+  stocks = stocks_of(
+    lumber_sizes.map(((name, thickness, width)) => "{name},{thickness},{width}").join("\n")
+  )
   placed = design.rotated(vec3(1.0, 2.0, 3.0), 77.0).moved(vec3(100.0, -200.0, 50.0))
   report.cut_list(cut_list.build([finding_for(placed, stocks)]), stocks)
 }
@@ -30,7 +31,8 @@ fn printed_for(design: Shape) -> Text {
 fn line_for(design: Shape) -> Line? { printout.lines_of(printed_for(design)).first() }
 
 fn sizes_of(line: Line) -> (F64, F64) {
-  (_, thickness, width) = yard.first_where(row => row.0 == line.lumber) else panic("it's in stock")
+  (_, thickness, width) =
+    lumber_sizes.first_where(row => row.0 == line.lumber) else panic("it's in stock")
   expect line.ripped_to is none or line.ripped_to is some(ripped) and 0.0 < ripped < width
   (thickness, line.ripped_to else width)
 }
@@ -109,21 +111,21 @@ fn farthest(these: [Point], those: [Point]) -> F64 {
   largest(these.map(this => -largest(those.map(that => -(this - that).length()))))
 }
 
-// A board of some lumber from the yard, with settings up to `steepest`. Its shortest edge is given.
+// A board of one of the lumber sizes, with settings up to `steepest`. Its shortest edge is given.
 fn random_board(
   edit rng: random.Rng,
   steepest: F64,
   shortest_edge: F64,
   off_size: F64 = 0.0,
 ) -> Shape {
-  (_, thickness, width) = yard[rng.below(yard.size)]
+  (_, thickness, width) = lumber_sizes[rng.below(lumber_sizes.size)]
   (t, w) = (thickness + spread(edit rng, off_size), width + spread(edit rng, off_size))
   with_random_ends(edit rng, t, w, steepest, shortest_edge)
 }
 
 // The same, but of any width from its lumber's thickness to the full one.
 fn random_strip(edit rng: random.Rng, steepest: F64, shortest_edge: F64) -> Shape {
-  (_, thickness, width) = yard[rng.below(yard.size)]
+  (_, thickness, width) = lumber_sizes[rng.below(lumber_sizes.size)]
   ripped = thickness + rng.float() * (width - thickness)
   with_random_ends(edit rng, thickness, ripped, steepest, shortest_edge)
 }
@@ -192,7 +194,7 @@ test "a strip of any width is listed up to 60°, and comes out right once it's r
 test "a short strip is listed up to 45°, even if it's wider than it's long" (seed: u32) {
   var rng = random.new(u64(seed))
   for steepest in [10.0, 30.0, 45.0] {
-    (_, thickness, width) = yard[rng.below(yard.size)]
+    (_, thickness, width) = lumber_sizes[rng.below(lumber_sizes.size)]
     ripped = thickness + rng.float() * (width - thickness)
     shortest_edge = thickness + rng.float() * ripped
     design = with_random_ends(edit rng, thickness, ripped, steepest, shortest_edge)
@@ -243,7 +245,7 @@ test "a right triangle comes out right if it's listed, and is listed up to a 70�
 }
 
 test "a triangle at any setting up to 60° is listed, and comes out right" {
-  (_, thickness, width) = each(yard)
+  (_, thickness, width) = each(lumber_sizes)
   for tenths in 1..=600 {
     length = width * (F64(tenths) / 10.0).to_radians().tan()
     if length < thickness { continue }
@@ -281,7 +283,7 @@ test "a 91\" wedge isn't listed with cuts that would take off its long point" {
 test "a wedge that's listed is as long as the design once both cuts are made" (seed: u32) {
   var rng = random.new(u64(seed))
   for _ in 0..10 {
-    (name, thickness, width) = yard[rng.below(yard.size)]
+    (name, thickness, width) = lumber_sizes[rng.below(lumber_sizes.size)]
     (lean, taper) = (1.0 + rng.float() * 25.0, 1.0 + rng.float() * 4.0)
     (back, top) = [(1.0, 0.0), (0.0, 1.0), (1.0, spread(edit rng, 1.0))][rng.below(3)]
     left = Slope { back: back * lean, top: top * lean }

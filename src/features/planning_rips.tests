@@ -22,7 +22,7 @@ const ripped_rows = """
   """
 
 test "a plan orders lumber by its plain name, and says which boards to rip" with scenarios {
-  lumber_list = """
+  lumber_text = """
     name,thickness,width,lengths
     4x4,3 1/2,3 1/2,8 10 12
     2x10,1 1/2,9 1/4,12 16
@@ -57,13 +57,13 @@ test "a plan orders lumber by its plain name, and says which boards to rip" with
 
     """
   with_tool(() => {
-    expect cut_sample("--plan", lumber_list)
+    expect cut_sample("--plan", lumber_text)
       == CommandResult { stdout: "{sample_list_with(ripped_rows)}\n{expected}" }
   })
 }
 
 test "a lumber's widths are ordered together, and are told apart at the saw" with scenarios {
-  lumber_list = """
+  lumber_text = """
     name,thickness,width,lengths,notes
     4x4,3 1/2,3 1/2,8 10 12,
     2x10,1 1/2,9 1/4,8 12 16,
@@ -94,14 +94,14 @@ test "a lumber's widths are ordered together, and are told apart at the saw" wit
 
     """
   with_tool(() => {
-    ran = cut_sample("--plan", lumber_list)
-    expect ran == CommandResult { stdout: "{cut_sample("", lumber_list).stdout}\n{expected}" }
+    ran = cut_sample("--plan", lumber_text)
+    expect ran == CommandResult { stdout: "{cut_sample("", lumber_text).stdout}\n{expected}" }
   })
 }
 
 test "a ripped piece is left out if its own lumber is too short, though wider lumber isn't"
     with scenarios {
-  lumber_list = """
+  lumber_text = """
     name,thickness,width,lengths
     4x4,3 1/2,3 1/2,8 10 12
     2x10,1 1/2,9 1/4,12 16
@@ -141,7 +141,7 @@ test "a ripped piece is left out if its own lumber is too short, though wider lu
   stdout = "{sample_list_with(ripped_rows)}\n{expected}"
   stderr = "cutlist: the plan leaves out 23 pieces\n"
   with_tool(() => {
-    expect cut_sample("--plan", lumber_list) == CommandResult { exit_code: 1, stdout, stderr }
+    expect cut_sample("--plan", lumber_text) == CommandResult { exit_code: 1, stdout, stderr }
   })
 }
 

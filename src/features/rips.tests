@@ -218,7 +218,7 @@ test "a board gets the lumber and the rip that the owner would choose" (seed: u3
 }
 
 test "the sample's joists and rails are ripped if only wider lumber is listed" with scenarios {
-  lumber_list = """
+  lumber_text = """
     name,thickness,width,lengths
     4x4,3 1/2,3 1/2,
     2x12,1 1/2,11 1/4,
@@ -242,13 +242,13 @@ test "the sample's joists and rails are ripped if only wider lumber is listed" w
     M       10  5/4x6                  36"        square          square                              55-64
     """
   with_tool(() => {
-    expect cut_sample("", lumber_list) == CommandResult { stdout: sample_list_with(rows) }
+    expect cut_sample("", lumber_text) == CommandResult { stdout: sample_list_with(rows) }
   })
 }
 
 test "the sample's rips come from the narrowest lumber, the closest and then the first"
     with scenarios {
-  lumber_list = """
+  lumber_text = """
     name,thickness,width,lengths
     4x4,3 1/2,3 1/2,8 10 12
     2x10,1 1/2,9 1/4,12 16
@@ -276,13 +276,13 @@ test "the sample's rips come from the narrowest lumber, the closest and then the
     M       10  over ripped to 5 1/2"  36"        square          square                              55-64
     """
   with_tool(() => {
-    expect cut_sample("", lumber_list) == CommandResult { stdout: sample_list_with(rows) }
+    expect cut_sample("", lumber_text) == CommandResult { stdout: sample_list_with(rows) }
   })
 }
 
 test "the sample's decking is ripped from lumber that's 3/64\" wider, but its rails match"
     with scenarios {
-  lumber_list = """
+  lumber_text = """
     name,thickness,width,lengths
     4x4,3 1/2,3 1/2,8 10 12
     2x10,1 1/2,9 1/4,12 16
@@ -307,13 +307,13 @@ test "the sample's decking is ripped from lumber that's 3/64\" wider, but its ra
     M       10  5/4x6 ripped to 5 1/2"  36"        square          square                              55-64
     """
   with_tool(() => {
-    expect cut_sample("", lumber_list) == CommandResult { stdout: sample_list_with(rows) }
+    expect cut_sample("", lumber_text) == CommandResult { stdout: sample_list_with(rows) }
   })
 }
 
 test "the sample's solids keep their reasons if no lumber is both as thick and wider"
     with scenarios {
-  lumber_list = """
+  lumber_text = """
     name,thickness,width,lengths
     6x6,5 1/2,5 1/2,
     2x8,1 1/2,7 1/4,
@@ -346,6 +346,6 @@ test "the sample's solids keep their reasons if no lumber is both as thick and w
   head = sample_list_with(rows).cut_text("  solid 1:").0
   stdout = "{head}{reasons}\n66 solids: 23 pieces in 6 groups, 43 unrecognized\n"
   with_tool(() => {
-    expect cut_sample("", lumber_list) == CommandResult { stdout }
+    expect cut_sample("", lumber_text) == CommandResult { stdout }
   })
 }

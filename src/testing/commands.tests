@@ -57,8 +57,8 @@ pub const sample_list: [u8] = embed "../../examples/cut-list.txt"
 pub const sample_plan: [u8] = embed "../../examples/plan.txt"
 
 // Runs cut on the sample deck, with this lumber list.
-pub fn cut_sample(options: Str, lumber_list: [u8]) -> CommandResult {
-  write_file("lumber", lumber_list)
+pub fn cut_sample(options: Str, lumber_text: [u8]) -> CommandResult {
+  write_file("lumber", lumber_text)
   write_file("deck", model_of(sample.deck()))
   run_command("cut {options} deck lumber")
 }
