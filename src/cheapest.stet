@@ -1,7 +1,7 @@
-// Plans a few pieces of one lumber with the fewest feet possible.
+// Plans a few pieces, all of one width of one lumber, with the fewest feet possible.
 //
-// A selection is some of the pieces. It's held as a number with a digit for each label, which says
-// how many of that label's pieces it has. So putting two selections together adds their numbers.
+// A selection is some of the pieces. It's held as a number with a digit for each group, which says
+// how many of that group's pieces it has. So putting two selections together adds their numbers.
 // The search finds the cheapest boards for every selection, by adding one board at a time.
 import ./fitting { Board, Load, Part, Saw }
 import ./lumber { Feet }
@@ -34,15 +34,15 @@ pub fn pack(parts: [Part], lengths: [Feet], saw: Saw) -> List<Board> {
   while remaining > 0 {
     board = search.last_boards[remaining]
     feet = selections.shortest[board] else panic("each piece fits some length")
-    boards.push(Board { feet, labels: selections.labels_in(board) })
+    boards.push(Board { feet, group_ids: selections.group_ids_in(board) })
     remaining -= board
   }
 
   boards
 }
 
-// One label's place in a selection's number.
-data Digit { label: Size, count: Size, place: Size }
+// One group's place in a selection's number.
+data Digit { group_id: Size, count: Size, place: Size }
 
 fn Digit.of(self, selection: Size) -> Size { selection / @place % (@count + 1) }
 
@@ -54,7 +54,7 @@ fn Selections.new(parts: [Part], lengths: [Feet], saw: Saw) -> Selections {
   var digits = List<Digit>(), loads: List<Load> = [Load {}]
   for part in parts {
     place = loads.size
-    digits.push(Digit { label: part.label, count: part.count, place })
+    digits.push(Digit { group_id: part.group_id, count: part.count, place })
     for fewer in 0..place * part.count { loads.push(loads[fewer].plus(part.one_piece())) }
   }
 
@@ -71,8 +71,8 @@ fn Selections.by_length(self) -> List<List<Size>> {
   lists
 }
 
-fn Selections.labels_in(self, selection: Size) -> List<Size> {
-  @digits.flat_map(digit => List.filled(digit.of(selection), digit.label))
+fn Selections.group_ids_in(self, selection: Size) -> List<Size> {
+  @digits.flat_map(digit => List.filled(digit.of(selection), digit.group_id))
 }
 
 // The selections that only use these digits and are worth adding this board to, in order.

@@ -54,10 +54,10 @@ pub fn Saw.shortest_for(self, load: Load, lengths: [Feet]) -> Feet? {
   lengths.get(lengths.partition_point(feet => not @fits(load, feet)))
 }
 
-// The pieces under one label, which is a position in the cut list.
-pub data Part { label: Size, count: Size, length: Size, gap: Gap }
+// The pieces of one group, whose id is its position in the cut list.
+pub data Part { group_id: Size, count: Size, length: Size, gap: Gap }
 
 pub fn Part.one_piece(self) -> Load { Load { pieces: 1, length: @length, gap: @gap } }
 
-// A board to buy, with a label for each piece that's sawn from it, in order.
-pub data Board { feet: Feet, labels: List<Size> }
+// A board to buy, with the group of each piece that's sawn from it, in order.
+pub data Board { feet: Feet, group_ids: List<Size> }

@@ -1,4 +1,6 @@
-// What to buy for a cut list, and what to saw from each board. A label is a position in the list.
+// What to buy for a cut list, and what to saw from each board.
+//
+// A group's id is its position in the cut list. The report turns that into its label.
 import parallel
 import ./cheapest
 import ./cut_list { Group }
@@ -6,13 +8,14 @@ import ./first_fit
 import ./fitting { Board, Load, Part, Saw }
 import ./lumber { Feet, Listing }
 
-// Some boards that are sawn alike. Each gives one piece for each of the labels, which are in order.
-pub data Row { stock: Size, boards: Size, feet: Feet, offcut: Size, labels: List<Size> }
+// Some boards that are sawn alike. Each gives one piece for each of the ids, which are in order.
+pub data Row { stock: Size, boards: Size, feet: Feet, offcut: Size, group_ids: List<Size> }
 
+// `left_out` has the ids of the groups that fit no length.
 pub data Plan { rows: List<Row>, left_out: List<Size> }
 
 pub fn Plan.pieces_left_out(self, groups: [Group]) -> Int {
-  @left_out.sum(label => groups[label].solids.size)
+  @left_out.sum(id => groups[id].solids.size)
 }
 
 // The lumber that's on sale, and the saw that will cut it.
@@ -24,27 +27,27 @@ fn Supplies.lengths_of(self, stock: Size) -> [Feet] { @listings[stock].lengths }
 data Strip { stock: Size, ripped_to: Size? }
 
 pub fn make(groups: [Group], supplies: Supplies) -> Plan {
-  // A label is left out just if its piece fits no length, and is then named once, in order.
-  claim every label, group in groups {
-    result.left_out.has(label) == not fits_some_length(group, supplies)
+  // A group is left out just if its piece fits no length, and is then named once, in order.
+  claim every id, group in groups {
+    result.left_out.has(id) == not fits_some_length(group, supplies)
   }
 
-  claim every label in result.left_out { label < groups.size }
+  claim every id in result.left_out { id < groups.size }
   claim every i in 1..result.left_out.size { result.left_out[i - 1] < result.left_out[i] }
 
   // Sawing the rows gives every other piece exactly once. This is checked on every call.
   claim every row in result.rows { is_sawable(row, groups, supplies) }
-  claim every label, group in groups {
-    times_sawn(result.rows, label) == if result.left_out.has(label) { 0 } else { group.solids.size }
+  claim every id, group in groups {
+    times_sawn(result.rows, id) == if result.left_out.has(id) { 0 } else { group.solids.size }
   }
 
   var wanted = Map<Strip, List<Part>>(), left_out = List<Size>()
-  for label, group in groups {
+  for id, group in groups {
     if is_too_long(group, supplies) {
-      left_out.push(label)
+      left_out.push(id)
     } else {
       strip = Strip { stock: group.piece.stock, ripped_to: group.piece.ripped_to }
-      wanted.get_or_insert(strip, []).push(part_for(label, groups, supplies.saw))
+      wanted.get_or_insert(strip, []).push(part_for(id, groups, supplies.saw))
     }
   }
 
@@ -63,9 +66,9 @@ fn is_too_long(group: Group, supplies: Supplies) -> Bool {
   not supplies.lengths_of(group.piece.stock).any(feet => supplies.saw.fits(alone, feet))
 }
 
-fn part_for(label: Size, groups: [Group], saw: Saw) -> Part {
-  Group { piece, solids } = groups[label]
-  Part { label, count: solids.size, length: piece.length, gap: saw.gap_for(piece.cuts) }
+fn part_for(id: Size, groups: [Group], saw: Saw) -> Part {
+  Group { piece, solids } = groups[id]
+  Part { group_id: id, count: solids.size, length: piece.length, gap: saw.gap_for(piece.cuts) }
 }
 
 fn boards_by_lumber(wanted: Map<Strip, List<Part>>, supplies: Supplies) -> List<List<Board>> {
@@ -87,23 +90,23 @@ fn pack(parts: [Part], lengths: [Feet], saw: Saw) -> List<Board> {
   }
 }
 
-// The longest boards come first, and then the one with more of the first label where they differ.
+// The longest boards come first, and then the one with more of the first group where they differ.
 fn rows_for(stock: Size, take boards: List<Board>, groups: [Group], saw: Saw) -> List<Row> {
-  // A label past all the others ends each key, so that a board with nothing more on it comes later.
-  boards.sort_by(board => (-board.feet, board.labels + [groups.size]))
+  // An id past all the others ends each key, so that a board with nothing more on it comes later.
+  boards.sort_by(board => (-board.feet, board.group_ids + [groups.size]))
   boards.chunks_by(board => board).map(alike => {
-    Board { feet, labels } = alike[0]
-    offcut = saw.offcut(load_of(labels, groups, saw), feet)
-    Row { stock, boards: alike.size, feet, offcut, labels }
+    Board { feet, group_ids } = alike[0]
+    offcut = saw.offcut(load_of(group_ids, groups, saw), feet)
+    Row { stock, boards: alike.size, feet, offcut, group_ids }
   })
 }
 
-fn load_of(labels: [Size], groups: [Group], saw: Saw) -> Load {
-  claim result.pieces == labels.size and result.length == total_length(labels, groups)
-  claim every label in labels { saw.gap_for(groups[label].piece.cuts) <= result.gap }
+fn load_of(ids: [Size], groups: [Group], saw: Saw) -> Load {
+  claim result.pieces == ids.size and result.length == total_length(ids, groups)
+  claim every id in ids { saw.gap_for(groups[id].piece.cuts) <= result.gap }
 
   var load = Load {}
-  for label in labels { load = load.plus(part_for(label, groups, saw).one_piece()) }
+  for id in ids { load = load.plus(part_for(id, groups, saw).one_piece()) }
   load
 }
 
@@ -114,23 +117,22 @@ fn gives_every_piece(rows: [Row], groups: [Group], supplies: Supplies) -> Bool {
   }
 
   claim if result {
-    every label, group in groups {
-      times_sawn(rows, label)
-        == if fits_some_length(group, supplies) { group.solids.size } else { 0 }
+    every id, group in groups {
+      times_sawn(rows, id) == if fits_some_length(group, supplies) { group.solids.size } else { 0 }
     }
   }
 
   var sawn = List.filled(groups.size, 0)
   for at, row in rows {
-    invariant every label in 0..groups.size { sawn[label] == times_sawn(rows[..at], label) }
+    invariant every id in 0..groups.size { sawn[id] == times_sawn(rows[..at], id) }
 
     if not can_saw(row, groups, supplies) { return false }
     add_pieces(edit sawn, row)
   }
 
-  for label, group in groups {
+  for id, group in groups {
     wanted = if is_too_long(group, supplies) { 0 } else { group.solids.size }
-    if sawn[label] != wanted { return false }
+    if sawn[id] != wanted { return false }
   }
 
   true
@@ -139,18 +141,18 @@ fn gives_every_piece(rows: [Row], groups: [Group], supplies: Supplies) -> Bool {
 fn can_saw(row: Row, groups: [Group], supplies: Supplies) -> Bool {
   claim if result { is_sawable(row, groups, supplies) }
 
-  row.labels.all(label => groups.get(label)?.piece.stock == row.stock)
-    and row.labels.all(
-      label => groups[label].piece.ripped_to == groups[row.labels[0]].piece.ripped_to
+  row.group_ids.all(id => groups.get(id)?.piece.stock == row.stock)
+    and row.group_ids.all(
+      id => groups[id].piece.ripped_to == groups[row.group_ids[0]].piece.ripped_to
     )
     and supplies.lengths_of(row.stock).has(row.feet)
-    and supplies.saw.fits(load_of(row.labels, groups, supplies.saw), row.feet)
+    and supplies.saw.fits(load_of(row.group_ids, groups, supplies.saw), row.feet)
 }
 
 fn add_pieces(edit sawn: [Int], row: Row) {
-  claim every label in 0..sawn.size { sawn[label] == (old sawn)[label] + pieces_from(row, label) }
+  claim every id in 0..sawn.size { sawn[id] == (old sawn)[id] + pieces_from(row, id) }
 
-  for label in row.labels { sawn[label] += row.boards }
+  for id in row.group_ids { sawn[id] += row.boards }
 }
 
 // ## What a plan has to do, apart from the code above
@@ -165,25 +167,25 @@ spec fn fits_some_length(group: Group, supplies: Supplies) -> Bool {
 spec fn is_sawable(row: Row, groups: [Group], supplies: Supplies) -> Bool {
   supplies.listings.get(row.stock) is some(listing)
     and listing.lengths.has(row.feet)
-    and every label in row.labels {
-      groups.get(label) is some(group)
+    and every id in row.group_ids {
+      groups.get(id) is some(group)
         and group.piece.stock == row.stock
-        and row.labels.all(
+        and row.group_ids.all(
           other => groups.get(other) is some(mate) and mate.piece.ripped_to == group.piece.ripped_to
         )
-        and total_length(row.labels, groups)
+        and total_length(row.group_ids, groups)
             + 2 * supplies.saw.trim
-            + (row.labels.size - 1) * supplies.saw.gap_for(group.piece.cuts)
+            + (row.group_ids.size - 1) * supplies.saw.gap_for(group.piece.cuts)
           <= row.feet * 12 * 64
     }
 }
 
-spec fn total_length(labels: [Size], groups: [Group]) -> Int {
-  labels.sum(label => groups.get(label)?.piece.length else 0)
+spec fn total_length(ids: [Size], groups: [Group]) -> Int {
+  ids.sum(id => groups.get(id)?.piece.length else 0)
 }
 
-spec fn times_sawn(rows: [Row], label: Int) -> Int { rows.sum(row => pieces_from(row, label)) }
+spec fn times_sawn(rows: [Row], id: Int) -> Int { rows.sum(row => pieces_from(row, id)) }
 
-spec fn pieces_from(row: Row, label: Int) -> Int {
-  row.boards * row.labels.count(each => each == label)
+spec fn pieces_from(row: Row, id: Int) -> Int {
+  row.boards * row.group_ids.count(each => each == id)
 }

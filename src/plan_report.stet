@@ -33,11 +33,11 @@ fn sawing_table(rows: [Row], list: CutList, stocks: [Stock]) -> Text {
   for row in rows {
     // All of a board's pieces have one lumber and one width, so any of them can name it.
     lines.push([
-      report.describe_lumber(list.groups[row.labels[0]].piece, stocks),
+      report.describe_lumber(list.groups[row.group_ids[0]].piece, stocks),
       "{row.boards}",
       "{row.feet}'",
       inches.format(row.offcut),
-      describe_pieces(row.labels),
+      describe_pieces(row.group_ids),
     ])
   }
 
@@ -45,14 +45,14 @@ fn sawing_table(rows: [Row], list: CutList, stocks: [Stock]) -> Text {
 }
 
 fn describe_pieces(pieces: [Size]) -> Text {
-  pieces.chunks_by(label => label).map(run => "{run.size} {labels.for_group(run[0])}").join(", ")
+  pieces.chunks_by(id => id).map(run => "{run.size} {labels.for_group(run[0])}").join(", ")
 }
 
 fn left_out(omitted: [Size], list: CutList, stocks: [Stock]) -> Text {
   var lines: List<List<Text>> = [["Left out of the plan"]]
-  for label in omitted {
-    name = stocks[list.groups[label].piece.stock].name
-    lines.push(["  {labels.for_group(label)}: no listed length of {name} is long enough"])
+  for id in omitted {
+    name = stocks[list.groups[id].piece.stock].name
+    lines.push(["  {labels.for_group(id)}: no listed length of {name} is long enough"])
   }
 
   // As a table, so that a name with a control character in it is shown as it is everywhere else.
@@ -60,7 +60,7 @@ fn left_out(omitted: [Size], list: CutList, stocks: [Stock]) -> Text {
 }
 
 fn totals(planned: Plan, list: CutList) -> Text {
-  pieces = planned.rows.sum(row => row.boards * row.labels.size).with_noun("piece", "pieces")
+  pieces = planned.rows.sum(row => row.boards * row.group_ids.size).with_noun("piece", "pieces")
   boards = planned.rows.sum(row => row.boards).with_noun("board", "boards")
   omitted = planned.pieces_left_out(list.groups).with_commas()
   unrecognized = list.unrecognized.size.with_commas()

@@ -2,10 +2,10 @@
 import ../fitting { Board, Part, Saw }
 import ../lumber { Feet }
 
-// One lumber's pieces and what it's sold in. Each part's label is its position.
+// The pieces of one width of a lumber, and what it's sold in. Each part's id is its position.
 pub data Job { parts: List<Part>, lengths: List<Feet>, saw: Saw }
 
-// Makes a job from generated numbers, with a count for each label. Pieces are a whole number of
+// Makes a job from generated numbers, with a count for each group. Pieces are a whole number of
 // `grain` 64ths, so a coarse grain gives many exact fits and ties.
 pub fn job_of(counts: [Int], grain: Int, pick: fn(Int) -> Int) -> Job {
   saw = Saw { trim: [0, 0, 32, 768][pick(4)] }
@@ -16,9 +16,9 @@ pub fn job_of(counts: [Int], grain: Int, pick: fn(Int) -> Int) -> Job {
 
   room = lengths[lengths.size - 1] * 768 - 2 * saw.trim
   gaps = [[0, 0, 0], [8, 8, 8], [8, 12, 16], [0, 192, 768]][pick(4)]
-  parts = List.filled_by(counts.size, label => Part {
-    label,
-    count: counts[label],
+  parts = List.filled_by(counts.size, group_id => Part {
+    group_id,
+    count: counts[group_id],
     length: grain * (1 + pick(room / grain) / [1, 2, 5][pick(3)]),
     gap: gaps[pick(3)],
   })
@@ -26,32 +26,32 @@ pub fn job_of(counts: [Int], grain: Int, pick: fn(Int) -> Int) -> Job {
   Job { parts, lengths, saw }
 }
 
-// A label for each piece, in label order.
+// The group of each piece, in order.
 pub fn Job.pieces(self) -> List<Size> {
-  @parts.flat_map(part => List.filled(part.count, part.label))
+  @parts.flat_map(part => List.filled(part.count, part.group_id))
 }
 
-pub fn Job.holds(self, feet: Int, labels: [Size]) -> Bool {
-  gap = labels.map(label => @parts[label].gap).max() else 0
-  labels.sum(label => @parts[label].length) + 2 * @saw.trim + (labels.size - 1) * gap
+pub fn Job.holds(self, feet: Int, group_ids: [Size]) -> Bool {
+  gap = group_ids.map(group_id => @parts[group_id].gap).max() else 0
+  group_ids.sum(group_id => @parts[group_id].length) + 2 * @saw.trim + (group_ids.size - 1) * gap
     <= feet * 12 * 64
 }
 
-fn Job.shortest(self, labels: [Size]) -> Feet? {
-  @lengths.filter(feet => @holds(feet, labels)).min()
+fn Job.shortest(self, group_ids: [Size]) -> Feet? {
+  @lengths.filter(feet => @holds(feet, group_ids)).min()
 }
 
 pub fn Job.as_the_owner_would(self) -> List<Board> {
   longest = @lengths.max() else panic("it's sold")
   var boards = List<List<Size>>()
-  for label in @pieces() {
-    match boards.find_where(board => @holds(longest, board + [label])) {
-      some(at) => boards[at].push(label)
-      none => boards.push([label])
+  for group_id in @pieces() {
+    match boards.find_where(board => @holds(longest, board + [group_id])) {
+      some(at) => boards[at].push(group_id)
+      none => boards.push([group_id])
     }
   }
 
-  boards.map(labels => Board { feet: @shortest(labels) else panic("it fits"), labels })
+  boards.map(group_ids => Board { feet: @shortest(group_ids) else panic("it fits"), group_ids })
 }
 
 // The lengths to buy, longest first. It tries every first board, and then the best for what's left.
@@ -79,7 +79,7 @@ fn Job.best_for(self, pieces: [Size], edit known: Map<List<Size>, List<Int>>) ->
 // Every way to take some of the pieces, with those that are left.
 fn splits_of(pieces: [Size]) -> List<(List<Size>, List<Size>)> {
   var splits: List<(List<Size>, List<Size>)> = [([], [])]
-  for run in pieces.chunks_by(label => label) {
+  for run in pieces.chunks_by(group_id => group_id) {
     splits = splits.flat_map(((taken, left)) => {
       List.filled_by(run.size + 1, count => (taken + run[..count], left + run[count..]))
     })
