@@ -4,7 +4,7 @@
 // how many of that group's pieces it has. So putting two selections together adds their numbers.
 // The search finds the cheapest boards for every selection, by adding one board at a time.
 import ./fitting { Board, Load, Part, Saw }
-import ./lumber { Feet }
+import ./lumber { Feet, max_feet }
 
 const most_pieces = 40
 
@@ -63,7 +63,7 @@ fn Selections.new(parts: [Part], lengths: [Feet], saw: Saw) -> Selections {
 
 // For each number of feet, the selections whose shortest board is that long, in order.
 fn Selections.by_length(self) -> List<List<Size>> {
-  var lists: List<List<Size>> = List.filled(101, [])
+  var lists: List<List<Size>> = List.filled(max_feet + 1, [])
   for selection in 1..@shortest.size {
     if @shortest[selection] is some(feet) { lists[feet].push(selection) }
   }
@@ -92,8 +92,8 @@ fn Selections.partners_of(self, board: Size, digits: [Digit]) -> List<Size> {
 // A cost is the feet that are bought times this, plus a smaller number that breaks ties.
 const per_foot = 1 << 50
 
-// This is more than 40 boards of 100' cost.
-const unreached = 4096 * per_foot
+// This is more than it costs to buy the longest board for every piece.
+const unreached = (most_pieces * max_feet + 1) * per_foot
 
 // Has the least cost so far of each selection, and the board that was added last to reach it.
 data Search { costs: List<Int>, last_boards: List<Size> }

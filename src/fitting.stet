@@ -1,10 +1,10 @@
 // Which pieces fit on a board, and what's left of it. Sizes are in 64ths of an inch.
 import ./cuts { Cuts, End }
-import ./inches { Allowance }
-import ./lumber { Feet }
+import ./inches { Allowance, sixteenth }
+import ./lumber { Feet, max_feet }
 
 const foot = 12 * 64
-const longest_board = 100 * foot
+const longest_board = max_feet * foot
 
 // The blade's width, and what comes off each end of every board.
 pub data Saw { kerf: Allowance = 8, trim: Allowance = 0 }
@@ -38,11 +38,12 @@ pub fn Load.plus(self, other: Load) -> Load {
 pub fn Saw.fits(self, load: Load, feet: Feet) -> Bool { @spare(load, feet) >= 0 }
 
 pub fn Saw.offcut(self, load: Load, feet: Feet) -> Size {
-  // It's whole 16ths, it never promises wood that isn't there, and it's less than 1/16" short.
+  // It's whole 16ths, it never promises wood that isn't there, and it's less than 1/16" short. The
+  // claim writes its sizes out, so that it doesn't rely on the code's constants.
   spec remaining = feet * 12 * 64 - 2 * @trim - load.length - load.pieces * load.gap
   claim result % 4 == 0 and (result == 0 or result <= remaining) and remaining < result + 4
 
-  max(@spare(load, feet) - load.gap, 0) / 4 * 4
+  max(@spare(load, feet) - load.gap, 0) / sixteenth * sixteenth
 }
 
 fn Saw.spare(self, load: Load, feet: Feet) -> Int {

@@ -1,12 +1,19 @@
 // Sizes as a carpenter writes them. Each is held as a whole number of 64ths of an inch.
 import ./precision { nearest }
 
+// Lengths, rips and offcuts are given in 16ths of an inch.
+pub const sixteenth = 4
+
+pub fn nearest_64th(inches: F64) -> Int { nearest(inches * 64.0) }
+
+pub fn nearest_16th(inches: F64) -> Int { nearest(inches * 16.0) * sixteenth }
+
 // Reads a size such as 1.5, 3/4 or 1 1/2. Returns none if it's over a billion inches, as no model
 // could hold it, or if it rounds to nothing.
 pub fn parse(text: Str) -> Size? {
   inches = try parse_unrounded(text)
   if not (0.0 < inches <= 1e9) { return none }
-  size = nearest(inches * 64.0)
+  size = nearest_64th(inches)
   if size == 0 { none } else { size }
 }
 
@@ -16,7 +23,7 @@ pub type Allowance = Int where 0 <= it <= 12 * 64
 // Reads a kerf or a trim, which is written and rounded as a size is.
 pub fn parse_allowance(text: Str) -> Allowance? {
   inches = try parse_unrounded(text)
-  if 0.0 <= inches <= 12.0 { nearest(inches * 64.0) } else { none }
+  if 0.0 <= inches <= 12.0 { nearest_64th(inches) } else { none }
 }
 
 fn parse_unrounded(text: Str) -> F64? {

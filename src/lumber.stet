@@ -6,8 +6,11 @@ pub const slack = 2
 // Sizes are in 64ths of an inch, and the thickness is the smaller one.
 pub data Stock { name: Text, thickness: Size, width: Size }
 
+// No lumber is sold longer than this.
+pub const max_feet = 100
+
 // A length that lumber is sold in.
-pub type Feet = Int where 1 <= it <= 100
+pub type Feet = Int where 1 <= it <= max_feet
 
 // One line of the lumber list. Its lengths are shortest first. They're kept apart from the stock,
 // so that the cut list, which is only given stocks, can't depend on them.

@@ -1,16 +1,16 @@
 // Reads the lumber list, which is CSV.
 import csv
 import ./inches
-import ./lumber { Feet, Listing, Stock }
+import ./lumber { Feet, Listing, Stock, max_feet }
 
 pub type ListError = no_lumber | missing_column(Text) | bad_line(Int, Problem)
 
-pub table Problem | message: Str {
+pub table Problem | message: Text {
   no_name         | "the name is blank"
   bad_size        | "a size has to be in inches, such as 1.5 or 1 1/2"
   same_name       | "an earlier line has the same name"
   same_size       | "an earlier line has the same size, so a shape can't tell them apart"
-  bad_lengths     | "lengths have to be whole feet from 1 to 100, such as 8 12 16"
+  bad_lengths     | "lengths have to be whole feet from 1 to {max_feet}, such as 8 12 16"
   misaligned      | "it needs one cell for each column, with spaces between its lengths"
   line_break      | "a cell can't hold a line break, so each quote has to be closed on the same line"
 }

@@ -1,6 +1,7 @@
 // Finds each way to see a solid as a length of rectangular stock with one straight cut at each end.
 import ./cuts { Angle, Cuts, End }
 import ./drafting { Slope }
+import ./inches { nearest_16th, nearest_64th }
 import ./model { Point }
 import ./planes { Plane, hull_of }
 import ./poses { Axes, Pose, for_each_pose }
@@ -48,10 +49,10 @@ fn read_board(pose: Pose, volume: F64) -> Reading? {
   if (volume / drawn.volume()).round() != 1.0 { return none }
 
   Reading {
-    thickness: nearest(drawn.thickness * 64.0),
-    width: nearest(drawn.width * 64.0),
-    width_to_16th: nearest(drawn.width * 16.0) * 4,
-    length: nearest(drawn.length * 16.0) * 4,
+    thickness: nearest_64th(drawn.thickness),
+    width: nearest_64th(drawn.width),
+    width_to_16th: nearest_16th(drawn.width),
+    length: nearest_16th(drawn.length),
     cuts: Cuts { left: saw_settings(left, pose.axes), right: saw_settings(right, pose.axes) },
     drawn,
   }

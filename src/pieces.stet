@@ -1,16 +1,13 @@
 // Decides what each solid is: a piece of some lumber, or something else.
 import parallel
 import ./cuts { Cuts, can_turn_into }
-import ./inches
+import ./inches { sixteenth }
 import ./links { Linked }
 import ./lumber { Stock }
 import ./measure { Reading }
 import ./rough
 import ./sawing
 import ./surface { Damage, Face }
-
-// Lengths are listed in 16ths of an inch, and held in 64ths.
-const sixteenth = 4
 
 // All that's needed to saw a board, so boards are identical when their pieces are equal.
 pub type Piece {

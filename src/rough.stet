@@ -3,10 +3,11 @@
 // Rounding tilts a small side, and a pose takes its axes from the sides. That can hide a reading or
 // put its sizes out, so that a full-width piece looks like a rip. The limits here allow for that.
 // They're estimates for small angles, and are tested but not proved.
+import ./inches { nearest_16th, nearest_64th }
 import ./lumber { Stock }
 import ./planes { hull_of }
 import ./poses { Pose, for_each_pose }
-import ./precision { nearest, tolerance }
+import ./precision { tolerance }
 import ./spans { span_of }
 import ./surface { Face }
 
@@ -72,11 +73,11 @@ fn read_roughly(pose: Pose) -> RoughReading? {
   width_error = rounding_error + yaw * length + roll * thickness
   length_error = rounding_error + yaw * width + pitch * thickness
   RoughReading {
-    thinnest: nearest((thickness - thickness_error) * 64.0),
-    thickest: nearest((thickness + thickness_error) * 64.0),
-    narrowest: nearest((width - width_error) * 64.0),
-    widest: nearest((width + width_error) * 64.0),
-    longest: nearest((length + length_error) * 16.0) * 4,
+    thinnest: nearest_64th(thickness - thickness_error),
+    thickest: nearest_64th(thickness + thickness_error),
+    narrowest: nearest_64th(width - width_error),
+    widest: nearest_64th(width + width_error),
+    longest: nearest_16th(length + length_error),
   }
 }
 
