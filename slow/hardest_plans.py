@@ -1,6 +1,7 @@
 #!/usr/bin/env python3
-# The slowest plans that are known. They need four idle cores to stay well within ten seconds, so the
-# gate doesn't run them. Run this in an empty folder, with the built program's path in $PROGRAM.
+# The four slowest plans that are known. Even on four cores they can take over ten seconds, which is
+# this script's limit for each, so the gate doesn't run them. Run this in an empty folder, with the
+# built program's path in $PROGRAM.
 import pathlib
 import random
 import sys

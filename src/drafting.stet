@@ -2,6 +2,7 @@
 import vectors { vec3 }
 import extra/space
 import ./model { Edge, Geometry, Link, Point, Step }
+import ./slopes { Slope }
 
 // A solid, as the corners of each face in order.
 pub data Shape { faces: List<List<Point>> }
@@ -19,14 +20,6 @@ pub fn prism(near: [Point], far: [Point]) -> Shape {
   }
 
   Shape { faces }
-}
-
-// How much longer an end makes the board for each inch toward the back, and toward the top.
-pub data Slope { back: F64 = 0.0, top: F64 = 0.0 }
-
-// The end that a saw makes, given its settings in degrees.
-pub fn sawn(miter: F64, bevel: F64) -> Slope {
-  Slope { back: miter.to_radians().tan(), top: bevel.to_radians().tan() / miter.to_radians().cos() }
 }
 
 // A board that lies flat. Its center line runs along the x axis from 0 to `length`.

@@ -4,7 +4,8 @@ import vectors { vec3 }
 import server/scenarios {
   CommandResult, check_all_or_nothing, check_concurrent, run_command, write_file,
 }
-import ./drafting { Shape, board, sawn }
+import ./drafting { Shape, board }
+import ./slopes { sawn }
 import ./testing/commands { model_of, refusal, saved_deck, small_deck, small_list, small_lumber }
 import ./testing/printout
 

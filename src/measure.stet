@@ -1,12 +1,12 @@
 // Finds each way to see a solid as a length of rectangular stock with one straight cut at each end.
 import ./cuts { Angle, Cuts, End }
-import ./drafting { Slope }
 import ./inches { nearest_16th, nearest_64th }
 import ./model { Point }
 import ./planes { Plane, hull_of }
 import ./poses { Axes, Pose, for_each_pose }
 import ./precision { nearest, tolerance }
 import ./sawing { Block, Tip }
+import ./slopes { Slope }
 import ./surface { Face }
 
 // Sizes are in 64ths of an inch. The length is from long point to long point, to the nearest 16th.

@@ -1,6 +1,7 @@
 import vectors { vec3 }
-import ./drafting { Shape, Slope, board, geometry_of, prism, sawn, slab }
+import ./drafting { Shape, board, geometry_of, prism, slab }
 import ./links
+import ./slopes { Slope, sawn }
 import ./surface
 import ./testing/shapes { in_triangles }
 

@@ -1,7 +1,8 @@
 // What plain boards, and solids that aren't, are found to be. features/ has the other subjects.
 import vectors { vec3 }
-import ./drafting { Shape, Slope, board, sawn, slab }
+import ./drafting { Shape, board, slab }
 import ./model { Geometry, Point }
+import ./slopes { Slope, sawn }
 import ./testing/findings { finding_for, finding_in, stocks_of, summary }
 import ./testing/shapes { Setting, solid_with_loops }
 

@@ -1,7 +1,8 @@
 // A 12 by 10 foot deck to try the program on. The house runs along the x axis, and z is up.
 import vectors { vec3 }
-import ./drafting { Shape, board, sawn, slab }
+import ./drafting { Shape, board, slab }
 import ./model { Point }
+import ./slopes { sawn }
 
 const x_axis: Point = vec3(1.0, 0.0, 0.0)
 const y_axis: Point = vec3(0.0, 1.0, 0.0)

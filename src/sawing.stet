@@ -4,10 +4,10 @@
 // ordinary cut. But a steep cut magnifies both, until its corners are far from the design's.
 import vectors { vec3 }
 import ./cuts { Cuts, End }
-import ./drafting { Slope }
 import ./lumber { Stock }
 import ./model { Point }
 import ./precision { tolerance }
+import ./slopes { Slope }
 
 // How far a sawn corner or length may be out: just under 1/8", where no round dimension falls.
 const max_miss = 0.1247
@@ -47,7 +47,7 @@ fn saw(stock: Stock, length: Size, cuts: Cuts) -> Block {
 
 // The long point is half the length from the middle.
 fn saw_end(stock: Stock, length: Size, end: End) -> Tip {
-  slope = drafting.sawn(F64(end.miter) / 10.0, F64(end.bevel) / 10.0)
+  slope = slopes.sawn(F64(end.miter) / 10.0, F64(end.bevel) / 10.0)
   overhang = overhang_of(slope, inches(stock.thickness), inches(stock.width))
   Tip { reach: inches(length) / 2.0 - overhang, slope }
 }

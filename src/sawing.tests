@@ -146,7 +146,7 @@ fn spread(edit rng: random.Rng, limit: F64) -> F64 { (rng.float() * 2.0 - 1.0) *
 fn random_slope(edit rng: random.Rng, steepest: F64) -> Slope {
   miter = if rng.below(3) == 0 { 0.0 } else { spread(edit rng, steepest) }
   bevel = if rng.below(3) == 0 { 0.0 } else { spread(edit rng, steepest) }
-  drafting.sawn(miter, bevel)
+  slopes.sawn(miter, bevel)
 }
 
 test "boards, posts and short blocks that a saw can cut are listed, and come out right" (

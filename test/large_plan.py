@@ -1,5 +1,5 @@
 #!/usr/bin/env python3
-# Planning 50,000 pieces takes at most ten seconds. slow/ has two harder cases.
+# Each of these plans has 50,000 pieces, and takes at most ten seconds. slow/ has four harder cases.
 import random
 
 from timed_plan import check_plan

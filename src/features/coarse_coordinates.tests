@@ -2,11 +2,12 @@
 import random
 import vectors { vec3 }
 import server/scenarios { CommandResult, run_command, write_file }
-import ../drafting { Shape, Slope, board, sawn, slab }
+import ../drafting { Shape, board, slab }
 import ../lumber { Stock }
 import ../main { with_tool }
 import ../model { Point }
 import ../pieces { Finding }
+import ../slopes { Slope, sawn }
 import ../spans
 import ../testing/commands { model_of, sample_lumber_for_sale }
 import ../testing/findings { finding_for, finding_in, stocks_of, summary, usual_stocks }

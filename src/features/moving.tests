@@ -3,9 +3,10 @@
 import random
 import vectors { vec3 }
 import server/scenarios { CommandResult, run_command, write_file }
-import ../drafting { Shape, board, sawn, slab }
+import ../drafting { Shape, board, slab }
 import ../main { with_tool }
 import ../sample
+import ../slopes { sawn }
 import ../testing/commands {
   model_of, sample_list, sample_lumber, sample_lumber_for_sale, sample_plan,
 }

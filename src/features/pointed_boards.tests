@@ -1,9 +1,10 @@
 // Triangles and wedges, whose two cuts meet. They may be listed 1/16" longer.
 import random
 import server/scenarios { CommandResult, run_command, write_file }
-import ../drafting { Shape, board, sawn, slab }
+import ../drafting { Shape, board, slab }
 import ../main { with_tool }
 import ../model
+import ../slopes { sawn }
 import ../testing/commands { model_of, sample_lumber, saved_deck }
 import ../testing/findings { finding_for, finding_in, stocks_of, summary }
 import ../testing/placing { Motion, linked_and_moved }

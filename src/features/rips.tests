@@ -2,11 +2,12 @@
 import random
 import server/scenarios { CommandResult, run_command, write_file }
 import ../cuts { Cuts }
-import ../drafting { Shape, board, sawn, slab }
+import ../drafting { Shape, board, slab }
 import ../lumber { Stock }
 import ../main { with_tool }
 import ../model
 import ../pieces { Piece }
+import ../slopes { sawn }
 import ../testing/commands {
   cut_sample, model_of, sample_list_with, sample_lumber, sample_lumber_for_sale, saved_deck,
 }

@@ -1,7 +1,8 @@
 // A design may split a board's sides into many faces, and it's still the same piece.
 import random
 import ../cuts { Cuts, End }
-import ../drafting { board, sawn }
+import ../drafting { board }
+import ../slopes { sawn }
 import ../testing/findings { finding_for, summary }
 import ../testing/shapes { Section, Setting, in_triangles, with_seams }
 

@@ -2,9 +2,10 @@
 // where the model is called deck and the lumber list is called lumber.
 import vectors { vec3 }
 import server/scenarios { CommandResult, read_file_bytes, run_command, write_file }
-import ../drafting { Shape, board, geometry_of, sawn }
+import ../drafting { Shape, board, geometry_of }
 import ../model
 import ../sample
+import ../slopes { sawn }
 
 pub fn model_of(shapes: [Shape]) -> List<u8> { model.encode(geometry_of(shapes)) }
 

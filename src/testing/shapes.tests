@@ -1,8 +1,9 @@
 // Draws the solids that several tests need and the sample deck doesn't.
 import random
 import ../cuts { End }
-import ../drafting { Shape, Slope, board, geometry_of, prism, sawn }
+import ../drafting { Shape, board, geometry_of, prism }
 import ../model { Geometry, Point }
+import ../slopes { Slope, sawn }
 
 // A saw's settings for one end, which a test can take as a parameter. They're in tenths of a
 // degree.
