@@ -93,7 +93,6 @@ pub proof fn places_are_distinct(list: CutList) {
     }
   } by {
     prove times_grouped(list.groups.without(i), solid) == 0
-    prove i == j or list.groups.without(i)[if j < i { j } else { j - 1 }] == other
   }
 
   claim every shape in list.unrecognized {
