@@ -1,7 +1,7 @@
 import random
-import ./testing/by_hand { Job }
 import ./cuts { Cuts, End }
 import ./pieces { Piece }
+import ./testing/by_hand { Job }
 
 // The plan doesn't look at which solids they are.
 fn group(

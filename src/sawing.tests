@@ -4,11 +4,11 @@ import random
 import extra/space
 import ./cut_list
 import ./drafting { Shape, board, slab }
+import ./report
+import ./testing/findings { finding_for, stocks_of }
 import ./testing/placing { rotation }
 import ./testing/printout { Line, Settings }
 import ./testing/shapes { board_by_edge }
-import ./report
-import ./testing/findings { finding_for, stocks_of }
 
 const lumber_sizes: List<(Text, F64, F64)> = [
   ("2x6", 1.5, 5.5),

@@ -1,5 +1,4 @@
 // Moves solids, and rounds their corners as some programs do when they export a design.
-import arrays
 import random
 import vectors { vec3 }
 import extra/space
@@ -23,7 +22,9 @@ pub fn random_motion(edit rng: random.Rng) -> Motion {
 // The same rotation, with a move of less than this many inches along each axis.
 pub fn Motion.within(self, inches: F64) -> Motion {
   steps = (inches * steps_per_inch).to_int() else panic("it's a distance")
-  Motion { ..self, offset: arrays.map(@offset, part => i32(part % steps)) }
+  var near = copy self
+  for edit part in near.offset { part = i32(part % steps) }
+  near
 }
 
 pub fn Motion.apply(self, shape: Shape) -> Shape {
